@@ -1,0 +1,14 @@
+# Notes
+
+## Open questions
+- **What does a nap do at the end of the line?** SPEC.md forbids a nap only when it erases someone, so a nap that would overshoot is allowed, and ends at the terminus. No tram leaves a terminus in that direction, so there is no such nap to take.
+- **Does "only later centuries" include the century of the change?** We take it that the pillow is missed at once where you boarded, and opens shop at once where you wake. Nothing before the earlier of those two centuries changes.
+
+## Rules that must always hold
+1. I wake as many centuries away as the shoulder is soft, forward on an outbound tram and back on an inbound one, and my pillow comes too.
+2. A nap never changes a century before both the one I left and the one I woke in.
+3. A nap is forbidden exactly when it would erase someone I've already moved. So nobody I've moved is ever erased.
+4. I've won only when I'm home and the street is exactly the one that was asked for.
+5. Every puzzle can be finished, under the rules that judge me.
+6. The solver's naps really finish the puzzle, and no fewer would.
+7. The picture shows every century's signs as the rules have them.
