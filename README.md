@@ -1,0 +1,3 @@
+# Too Polite to Move
+
+A puzzle game about dozing on tram passengers' shoulders and stranding them in other centuries.
