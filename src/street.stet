@@ -1,0 +1,63 @@
+// The street in each century, and whether the present one is what the puzzle asked for.
+import ./cast { Century, Person, Sign, present }
+import ./rules { Founder, Game }
+
+// A shop whose keeper was carried off holds its lot until the century ends.
+pub type Lot = to_let | open(Person) | back_soon(Person)
+
+pub fn Lot.sign(self) -> Sign? {
+  if self is :open(keeper) { keeper.sign() } else { none }
+}
+
+// The lots from No. 1, as far as the last one that has ever been taken.
+pub fn lots(game: Game, century: Century) -> List<Lot> {
+  // Later events are left out here, so that nothing below can let them reach back.
+  events = game.founders.filter(founder => min(founder.person.born, founder.settled) <= century)
+  replay(events, game.puzzle.first, century)
+}
+
+fn replay(founders: [Founder], first: Century, last: Century) -> List<Lot> {
+  var street = List<Lot>()
+  for century in first..=last {
+    for edit lot in street { lot = inherited(lot, founders, century) }
+    for founder in founders {
+      if founder.settled == century { open_shop(edit street, founder.person) }
+    }
+  }
+
+  street
+}
+
+// What the previous century's lot has become by this one.
+fn inherited(lot: Lot, founders: [Founder], century: Century) -> Lot {
+  :open(parent) = lot else return :to_let
+  heir = Person { family: parent.family, generation: parent.generation + 1, born: century }
+  if founders.any(founder => founder.person == heir) { :back_soon(heir) } else { :open(heir) }
+}
+
+// A newcomer takes the lowest number that's to let.
+fn open_shop(edit street: List<Lot>, keeper: Person) {
+  if street.find(:to_let) is some(at) {
+    street[at] = :open(keeper)
+  } else {
+    street.push(:open(keeper))
+  }
+}
+
+// The sign that's lit at this place in the street, where 0 is No. 1.
+pub fn sign_at(street: [Lot], at: Size) -> Sign? { (try street.get(at)).sign() }
+
+pub fn wanted_at(goal: [Sign?], at: Size) -> Sign? {
+  if at < goal.size { goal[at] } else { none }
+}
+
+pub fn is_won(game: Game) -> Bool {
+  if game.here != present { return false }
+
+  street = lots(game, present)
+  for at in 0..max(street.size, game.puzzle.goal.size) {
+    if sign_at(street, at) != wanted_at(game.puzzle.goal, at) { return false }
+  }
+
+  true
+}

@@ -1,0 +1,46 @@
+import ./cast { Family }
+import ./rules { Direction, Nap, Puzzle }
+
+fn doze(edit game: Game, direction: Direction, family: Family, generation: Size = 0) {
+  game.nap(Nap { pillow: Person { family, generation, born: game.here }, direction })
+}
+
+fn keeper(family: Family, generation: Size, born: Century) -> Person {
+  Person { family, generation, born }
+}
+
+// Colin is left in the 19th century, Mabel in the 20th, and Colin's heir in the present.
+fn round_trip(take goal: List<Sign?>) -> Game {
+  var game = Game(Puzzle { first: 19, last: 21, passengers: [:colin, :mabel], goal })
+  doze(edit game, :inbound, :colin)
+  doze(edit game, :outbound, :mabel)
+  doze(edit game, :outbound, :colin, 1)
+  game
+}
+
+const bathhouse = Sign { family: :colin, trade: :bathhouse }
+const oracle = Sign { family: :mabel, trade: :oracle }
+
+test "a shop is inherited, left with a note on the door, and let again a century later" {
+  game = round_trip([])
+  expect lots(game, 19) == [:open(keeper(:colin, 0, 21))]
+  expect lots(game, 20) == [:back_soon(keeper(:colin, 1, 20)), :open(keeper(:mabel, 0, 19))]
+  expect lots(game, 21) == [:open(keeper(:colin, 1, 20)), :open(keeper(:mabel, 1, 21))]
+}
+
+test "a win takes the right shops in the right order, and no others" {
+  expect is_won(round_trip([bathhouse, oracle]))
+  expect is_won(round_trip([bathhouse, oracle, none]))
+  expect not is_won(round_trip([oracle, bathhouse]))
+  expect not is_won(round_trip([bathhouse]))
+  expect not is_won(round_trip([bathhouse, none, oracle]))
+  expect not is_won(round_trip([bathhouse, oracle, oracle]))
+}
+
+test "the right street isn't a win until you're home" {
+  goal: List<Sign?> = [Sign { family: :colin, trade: :tea_room }]
+  var game = Game(Puzzle { first: 19, last: 21, passengers: [:colin], goal })
+  doze(edit game, :inbound, :colin)
+  expect lots(game, present).map(lot => lot.sign()) == goal
+  expect not is_won(game)
+}
