@@ -5,8 +5,10 @@ pub type Century = Int where 11 <= it <= 23
 
 pub const present: Century = 21
 
+pub const longest_nap = 4
+
 // How many centuries a shoulder is good for.
-pub type Softness = Int where 1 <= it <= 4
+pub type Softness = Int where 1 <= it <= longest_nap
 
 pub table Cloth | label: Str        | softness: Softness {
   armour        | "armour"          | 1

@@ -137,6 +137,9 @@ fn walk(seed: Int, steps: Size) -> Int {
       }
     }
 
+    listed = game.allowed_naps()
+    expect listed.size == allowed.size and allowed.all(((nap, _)) => listed.has(nap))
+
     (nap, move) = rng.choice(allowed) else break
     game.nap(nap)
     here = move.woke_in

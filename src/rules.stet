@@ -95,9 +95,31 @@ pub fn Game.refusal(self, nap: Nap) -> Refusal? {
   :erases(descendant.person)
 }
 
+// Fails with the nap's Refusal, if it has one.
 pub fn Game.nap(edit self, nap: Nap) {
   if @refusal(nap) is some(reason) { fail reason }
+  self = @after(nap)
+}
 
-  @here = @destination(nap)
-  @founders.push(Founder { person: nap.pillow, settled: @here })
+pub fn Game.after(self, nap: Nap) -> Game {
+  require @refusal(nap) is none
+
+  here = @destination(nap)
+  Game {
+    puzzle: @puzzle,
+    here,
+    founders: @founders + [Founder { person: nap.pillow, settled: here }],
+  }
+}
+
+pub fn Game.allowed_naps(self) -> List<Nap> {
+  var allowed = List<Nap>()
+  for pillow in @passengers(@here) {
+    for direction in Direction.all {
+      nap = Nap { pillow, direction }
+      if @refusal(nap) is none { allowed.push(nap) }
+    }
+  }
+
+  allowed
 }

@@ -1,0 +1,52 @@
+import ./cast { Sign }
+import ./rules { Puzzle }
+
+fn new_game(take goal: List<Sign?>) -> Game {
+  Game(Puzzle {
+    first: 18,
+    last: 22,
+    passengers: [:colin, :dot, :beau, :mabel, :spike, :vega],
+    goal,
+  })
+}
+
+test "a game that's won needs no naps" { expect fewest_naps(new_game([]), 5) == some([]) }
+
+test "finds the way there and back, if it's allowed enough naps" {
+  game =
+    new_game([Sign { family: :dot, trade: :music_hall }, Sign { family: :beau, trade: :barber }])
+  route = fewest_naps(game, 6) else panic("it has a solution")
+  expect route.map(nap => (nap.direction, nap.pillow.family))
+    == [(:inbound, :dot), (:outbound, :beau)]
+  expect fewest_naps(game, 2) == route
+  expect fewest_naps(game, 1) is none
+}
+
+test "finds nothing for a street that nobody can build" {
+  expect fewest_naps(new_game([Sign { family: :astrid, trade: :launderette }]), 6) is none
+}
+
+// Every street that up to five naps can reach is set as a goal. A plain breadth-first walk says
+// how many naps each one takes.
+test "agrees with a breadth-first walk on every street that's near" {
+  var games: List<Game> = [new_game([])]
+  var seen = Set<List<Sign?>>()
+  for nap_count in 0..=5 {
+    for game in games.filter(game => game.here == present) {
+      var goal = street.lots(game, present).map(lot => lot.sign())
+      while goal.size > 0 and goal[goal.size - 1] is none { goal.truncate(goal.size - 1) }
+      if seen.has(goal) { continue }
+      seen.add(goal)
+
+      var replayed = new_game(goal)
+      route = fewest_naps(replayed, 5) else panic("the walk got here")
+      expect route.size == nap_count
+      for nap in route { replayed.nap(nap) }
+      expect street.is_won(replayed)
+    }
+
+    games = games.flat_map(game => game.allowed_naps().map(nap => game.after(nap)))
+  }
+
+  expect seen.size > 20
+}
