@@ -5,12 +5,14 @@ import ./words
 
 // Too Polite to Move: doze on strangers' shoulders, and strand them in other centuries.
 type Command =
+  | list    // list the puzzles
   | trades  // show how family businesses change
 
 Command is cli.Cli
 
 fn run(command: Command) {
   match command {
+    :list => io.write_stdout(words.contents())
     :trades => io.write_stdout(words.trade_guide())
   }
 }

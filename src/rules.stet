@@ -101,15 +101,11 @@ pub fn Game.nap(edit self, nap: Nap) {
   self = @after(nap)
 }
 
-pub fn Game.after(self, nap: Nap) -> Game {
+pub fn Game.after(take self, nap: Nap) -> Game {
   require @refusal(nap) is none
 
   here = @destination(nap)
-  Game {
-    puzzle: @puzzle,
-    here,
-    founders: @founders + [Founder { person: nap.pillow, settled: here }],
-  }
+  Game { ..self, here, founders: @founders + [Founder { person: nap.pillow, settled: here }] }
 }
 
 pub fn Game.allowed_naps(self) -> List<Nap> {

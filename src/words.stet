@@ -1,5 +1,27 @@
 // Everything that the game says to the player.
-import ./cast { Trade }
+import ./book
+import ./cast { Century, Trade }
+
+pub fn ordinal(century: Century) -> Text {
+  suffix = match century {
+    21 => "st"
+    22 => "nd"
+    23 => "rd"
+    else => "th"
+  }
+
+  "{century}{suffix}"
+}
+
+pub fn contents() -> Text {
+  var lines = ""
+  for index, page in book.pages {
+    span = "{ordinal(page.puzzle.first)} to {ordinal(page.puzzle.last)} century"
+    lines.add("{index + 1}. {page.title.pad_end(27)}{span}, par {page.par}\n")
+  }
+
+  lines
+}
 
 pub fn trade_guide() -> Text {
   var guide = "Each generation changes the family business, and dresses for it.\n\n"
