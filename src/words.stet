@@ -1,17 +1,11 @@
 // Everything that the game says to the player.
 import ./book
-import ./cast { Century, Trade }
-
-pub fn ordinal(century: Century) -> Text {
-  suffix = match century {
-    21 => "st"
-    22 => "nd"
-    23 => "rd"
-    else => "th"
-  }
-
-  "{century}{suffix}"
-}
+import ./cast { Century, Person, Sign, Trade, present }
+import ./names { ordinal }
+import ./notation
+import ./rules { Direction, Game, Nap, Refusal }
+import ./session { Mistake, Session }
+import ./street
 
 pub fn contents() -> Text {
   var lines = ""
@@ -32,4 +26,130 @@ pub fn trade_guide() -> Text {
   }
 
   guide
+}
+
+// The whole position: what has happened, history as it now stands, and what can be done next.
+pub fn position(played: Session) -> Text {
+  page = played.page
+  heading = "{played.number}. {page.title} (par {page.par})\n{page.story}\n"
+  sections = [
+    heading,
+    diary(played),
+    history(played.game),
+    checklist(played.game),
+    prospects(played),
+  ]
+  sections.filter(section => not section.is_empty()).join("\n")
+}
+
+fn diary(played: Session) -> Text {
+  var lines = "", game = played.game_after(0)
+  for index, nap in played.naps {
+    lines.add("Nap {index + 1}: {story_of(game, nap)}\n")
+    game = game.after(nap)
+  }
+
+  lines
+}
+
+fn story_of(game: Game, nap: Nap) -> Text {
+  century = ordinal(game.destination(nap))
+  shop = names.with_article(names.shop(nap.pillow.sign()))
+  "{names.person(nap.pillow)}, too polite to move, is left in the {century} century and opens {shop}."
+}
+
+fn history(game: Game) -> Text {
+  var lines = "Century   Shoulders on the tram (centuries of sleep), and the street\n"
+  for century in game.puzzle.first..=game.puzzle.last {
+    label = if century == game.here { "{ordinal(century)} YOU" } else { ordinal(century) }
+    aboard = game.passengers(century).map(shoulder)
+    lines.add(
+      "  {label.pad_end(10)}{if aboard.is_empty() { "nobody" } else { aboard.join(", ") }}\n"
+    )
+
+    var fronts = List<Text>()
+    for at, lot in street.lots(game, century) { fronts.push("[{at + 1} {names.lot(lot)}]") }
+    if not fronts.is_empty() { lines.add("            {fronts.join(" ")}\n") }
+  }
+
+  lines
+}
+
+fn shoulder(person: Person) -> Text { "{names.person(person)} ({person.cloth().softness})" }
+
+fn checklist(game: Game) -> Text {
+  var lines = "Wanted in the {ordinal(present)} century, with you back home:\n"
+  lots = street.lots(game, present)
+  for at in 0..max(lots.size, game.puzzle.goal.size) {
+    wanted = street.wanted_at(game.puzzle.goal, at)
+    found = street.sign_at(lots, at)
+    if wanted == found and at >= game.puzzle.goal.size { continue }
+
+    verdict = if wanted == found { "yes" } else { "no, {names.wanted(found)}" }
+    lines.add("  No. {at + 1}  {names.wanted(wanted).pad_end(27)}{verdict}\n")
+  }
+
+  lines
+}
+
+fn prospects(played: Session) -> Text {
+  game = played.game
+  if street.is_won(game) {
+    score = if played.naps.size == played.page.par {
+      "That's par."
+    } else {
+      "Par is {played.page.par}."
+    }
+
+    return "You're home, and the street is just right, in {played.naps.size.with_noun("nap", "naps")}. {score}\n"
+  }
+
+  var lines = "You're in the {ordinal(game.here)} century.\n"
+  for pillow in game.passengers(game.here) {
+    lines.add(
+      "{names.person(pillow)}, {names.with_article(pillow.family.kind)} in {pillow.cloth().label}:\n"
+    )
+    for direction in Direction.all {
+      nap = Nap { pillow, direction }
+      outcome = if game.refusal(nap) is some(reason) {
+        refusal(reason)
+      } else {
+        forecast(game, nap)
+      }
+
+      lines.add("  {notation.write(nap).pad_end(12)} {outcome}\n")
+    }
+  }
+
+  if game.allowed_naps().is_empty() {
+    lines.add("There's no shoulder left to sleep on. Take back a nap.\n")
+  }
+
+  lines
+}
+
+fn forecast(game: Game, nap: Nap) -> Text {
+  century = game.destination(nap)
+  if century > present {
+    return "to the {ordinal(century)}, too late to open a shop today"
+  }
+
+  sign = Sign { family: nap.pillow.family, trade: nap.pillow.trade().after(present - century) }
+  "to the {ordinal(century)}, for {names.with_article(names.shop(sign))} today"
+}
+
+fn refusal(reason: Refusal) -> Text {
+  match reason {
+    :not_aboard => "nobody of that name is on this tram"
+    :no_tram => "no tram: this is the end of the line"
+    :erases(victim) => "forbidden: it would erase {names.person(victim)}, whom you've already moved"
+  }
+}
+
+pub fn complaint(mistake: Mistake) -> Text {
+  match mistake {
+    :no_such_puzzle(number) => "there's no puzzle {number}: choose from 1 to {book.pages.size}"
+    :not_a_nap(at, word) => "nap {at}, {word}: write a nap like in:dot or out:colin2"
+    :refused(at, nap, reason) => "nap {at}, {notation.write(nap)}, from the {ordinal(nap.pillow.born)} century: {refusal(reason)}"
+  }
 }

@@ -1,0 +1,38 @@
+// A puzzle, and the naps that the player has taken in it so far.
+import ./book
+import ./notation
+import ./rules { Game, Nap, Refusal }
+
+pub type Session {
+  pub readonly number: Int,
+  pub readonly page: book.Page,
+  pub readonly naps: List<Nap>,
+  pub readonly game: Game,
+}
+
+// `position` counts the naps from 1.
+pub type Mistake =
+  | no_such_puzzle(Int)
+  | not_a_nap(position: Int, word: Text)
+  | refused(position: Int, nap: Nap, reason: Refusal)
+
+pub fn Session.new(number: Int, words: [Text]) -> Session {
+  if not (1 <= number <= book.pages.size) { fail Mistake.no_such_puzzle(number) }
+
+  page = book.pages[number - 1]
+  var game = Game(page.puzzle), naps = List<Nap>()
+  for index, word in words {
+    nap = notation.read(word, game.here) else fail Mistake.not_a_nap(index + 1, word)
+    game.nap(nap) catch reason { fail Mistake.refused(index + 1, nap, reason) }
+    naps.push(nap)
+  }
+
+  Session { number, page, naps, game }
+}
+
+// The game as it stood after the first few naps.
+pub fn Session.game_after(self, nap_count: Size) -> Game {
+  var game = Game(@page.puzzle)
+  for nap in @naps[..nap_count] { game = game.after(nap) }
+  game
+}
