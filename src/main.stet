@@ -3,6 +3,7 @@ import cli
 import io
 import system
 import ./session { Mistake, Session }
+import ./solver
 import ./words
 
 // Too Polite to Move: doze on strangers' shoulders, and strand them in other centuries.
@@ -10,17 +11,39 @@ import ./words
 // A nap is a tram and a shoulder, such as in:dot (back in time) or out:colin2 (forward, on Colin
 // II). Give all of your naps each time. Start with `polite play 1`.
 type Command =
-  | list                                 // list the puzzles
-  | trades                               // show how family businesses change
-  | play(puzzle: Int, naps: List<Text>)  // take these naps, and see what came of them
+  | list                                          // list the puzzles
+  | trades                                        // show how family businesses change
+  | play(puzzle: Int, naps: List<Text>)           // take these naps, and see what came of them
+  | hint(puzzle: Int, naps: List<Text>, Search)   // suggest the next nap
+  | solve(puzzle: Int, naps: List<Text>, Search)  // finish in the fewest naps
+
+data Search {
+  within: u8 = 12,  // look this many naps ahead
+}
+
+type OutOfSight { within: u8 }
 
 Command is cli.Cli
+Search is cli.Cli { within as "--within N" }
+
+fn advise(played: Session, search: Search) -> solver.Advice {
+  solver.advise(played.start(), played.naps, search.within)
+    else fail OutOfSight { within: search.within }
+}
 
 fn run(command: Command) {
   match command {
     :list => io.write_stdout(words.contents())
     :trades => io.write_stdout(words.trade_guide())
     :play(puzzle, naps) => io.write_stdout(words.position(Session(puzzle, naps)))
+    :hint(puzzle, naps, search) => {
+      played = Session(puzzle, naps)
+      io.write_stdout(words.hint(played, advise(played, search), search.within))
+    }
+    :solve(puzzle, naps, search) => {
+      played = Session(puzzle, naps)
+      io.write_stdout(words.solution(played, advise(played, search), search.within))
+    }
   }
 }
 
@@ -32,6 +55,8 @@ fn main() -> u8 {
         code: u8 = if mistake is :refused(_, _, _) { 1 } else { 2 }
         io.report(code, "polite: {system.unquoted_line(words.complaint(mistake))}")
       }
+      OutOfSight(limit) =>
+        io.report(1, "polite: there's no way to finish with --within {limit.within}")
       io.Error(reason) => io.report(3, "polite: {reason}")
     }
   }

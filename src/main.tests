@@ -88,3 +88,24 @@ test "a refused nap exits with 1, and a mistyped command with 2" with scenarios 
     expect_error("play 10", 2, "there's no puzzle 10: choose from 1 to 9")
   })
 }
+
+test "hint gives one nap, and solve gives them all" with scenarios {
+  with_tool(() => {
+    expect run_command("hint 2").stdout
+      == "Try in:colin, to the 19th, for a commuter tea room today. You can finish in 3 naps, counting that one.\n"
+    expect run_command("solve 2").stdout == "Fewest naps: 3\nin:colin out:mabel out:colin2\n"
+    expect run_command("solve 2 in:colin").stdout == "Fewest naps: 2\nout:mabel out:colin2\n"
+    expect run_command("{each("hint", "solve")} 1 in:dot out:beau").stdout
+      == "You're home, and the street is just right.\n"
+    expect_error("solve 2 --within 2", 1, "there's no way to finish with --within 2")
+  })
+}
+
+test "from a lost position, the solver says what to take back" with scenarios {
+  with_tool(() => {
+    expect run_command("solve 2 in:colin out:mabel in:spike").stdout
+      == "There's no way to finish from here within 12 naps. Take back in:spike.\nFewest naps: 1\nout:colin2\n"
+    expect run_command("hint 1 in:colin out:mabel").stdout
+      .contains("Take back in:colin out:mabel.\nTry in:dot,")
+  })
+}

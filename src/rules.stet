@@ -108,6 +108,13 @@ pub fn Game.after(take self, nap: Nap) -> Game {
   Game { ..self, here, founders: @founders + [Founder { person: nap.pillow, settled: here }] }
 }
 
+// Each of the naps has to be allowed when its turn comes.
+pub fn Game.after_all(self, naps: [Nap]) -> Game {
+  var game = copy self
+  for nap in naps { game = game.after(nap) }
+  game
+}
+
 pub fn Game.allowed_naps(self) -> List<Nap> {
   var allowed = List<Nap>()
   for pillow in @passengers(@here) {

@@ -30,9 +30,4 @@ pub fn Session.new(number: Int, words: [Text]) -> Session {
   Session { number, page, naps, game }
 }
 
-// The game as it stood after the first few naps.
-pub fn Session.game_after(self, nap_count: Size) -> Game {
-  var game = Game(@page.puzzle)
-  for nap in @naps[..nap_count] { game = game.after(nap) }
-  game
-}
+pub fn Session.start(self) -> Game { Game(@page.puzzle) }

@@ -50,3 +50,23 @@ test "agrees with a breadth-first walk on every street that's near" {
 
   expect seen.size > 20
 }
+
+test "advice wins after any naps, and takes back only a nap that loses" (choices: List<u8>) {
+  start = new_game([
+    Sign { family: :mabel, trade: :pawnshop },
+    Sign { family: :colin, trade: :tea_room },
+    Sign { family: :beau, trade: :barber },
+  ])
+  var naps = List<Nap>()
+  for choice in choices {
+    allowed = start.after_all(naps).allowed_naps()
+    if allowed.is_empty() { break }
+    naps.push(allowed[choice % allowed.size])
+  }
+
+  advice = advise(start, naps, 6) else panic("it can be won from the start")
+  expect street.is_won(start.after_all(naps[..advice.kept] + advice.route))
+  if advice.kept < naps.size {
+    expect fewest_naps(start.after_all(naps[..advice.kept + 1]), 6) is none
+  }
+}

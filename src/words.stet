@@ -5,6 +5,7 @@ import ./names { ordinal }
 import ./notation
 import ./rules { Direction, Game, Nap, Refusal }
 import ./session { Mistake, Session }
+import ./solver { Advice }
 import ./street
 
 pub fn contents() -> Text {
@@ -43,7 +44,7 @@ pub fn position(played: Session) -> Text {
 }
 
 fn diary(played: Session) -> Text {
-  var lines = "", game = played.game_after(0)
+  var lines = "", game = played.start()
   for index, nap in played.naps {
     lines.add("Nap {index + 1}: {story_of(game, nap)}\n")
     game = game.after(nap)
@@ -152,4 +153,28 @@ pub fn complaint(mistake: Mistake) -> Text {
     :not_a_nap(at, word) => "nap {at}, {word}: write a nap like in:dot or out:colin2"
     :refused(at, nap, reason) => "nap {at}, {notation.write(nap)}, from the {ordinal(nap.pillow.born)} century: {refusal(reason)}"
   }
+}
+
+pub fn hint(played: Session, advice: Advice, max_naps: Size) -> Text {
+  next = advice.route.first() else return "{retreat(played, advice, max_naps)}{nothing_to_do}"
+
+  game = played.start().after_all(played.naps[..advice.kept])
+  remaining = advice.route.size.with_noun("nap", "naps")
+  "{retreat(played, advice, max_naps)}Try {notation.write(next)}, {forecast(game, next)}. You can finish in {remaining}, counting that one.\n"
+}
+
+pub fn solution(played: Session, advice: Advice, max_naps: Size) -> Text {
+  if advice.route.is_empty() { return "{retreat(played, advice, max_naps)}{nothing_to_do}" }
+
+  "{retreat(played, advice, max_naps)}Fewest naps: {advice.route.size}\n{notation.write_all(advice.route)}\n"
+}
+
+const nothing_to_do = "You're home, and the street is just right.\n"
+
+// Says which naps to take back, if any.
+fn retreat(played: Session, advice: Advice, max_naps: Size) -> Text {
+  undone = played.naps[advice.kept..]
+  if undone.is_empty() { return "" }
+
+  "There's no way to finish from here within {max_naps.with_noun("nap", "naps")}. Take back {notation.write_all(undone)}.\n"
 }
