@@ -2,6 +2,7 @@
 import cli
 import io
 import system
+import ./picture/picture
 import ./session { Mistake, Session }
 import ./solver
 import ./words
@@ -13,9 +14,13 @@ import ./words
 type Command =
   | list                                          // list the puzzles
   | trades                                        // show how family businesses change
-  | play(puzzle: Int, naps: List<Text>)           // take these naps, and see what came of them
+  | play(puzzle: Int, naps: List<Text>, Drawing)  // take these naps, and draw what came of them
   | hint(puzzle: Int, naps: List<Text>, Search)   // suggest the next nap
   | solve(puzzle: Int, naps: List<Text>, Search)  // finish in the fewest naps
+
+data Drawing {
+  out: cli.File?,  // where to save the picture, in place of street.svg
+}
 
 data Search {
   within: u8 = 12,  // look this many naps ahead
@@ -24,6 +29,7 @@ data Search {
 type OutOfSight { within: u8 }
 
 Command is cli.Cli
+Drawing is cli.Cli { out as "-o --out FILE" }
 Search is cli.Cli { within as "--within N" }
 
 fn advise(played: Session, search: Search) -> solver.Advice {
@@ -35,7 +41,13 @@ fn run(command: Command) {
   match command {
     :list => io.write_stdout(words.contents())
     :trades => io.write_stdout(words.trade_guide())
-    :play(puzzle, naps) => io.write_stdout(words.position(Session(puzzle, naps)))
+    :play(puzzle, naps, drawing) => {
+      played = Session(puzzle, naps)
+      path: Path = if drawing.out is some(file) { file.path() } else { "street.svg" }
+      io.save(path, picture.draw(played), durable: false)
+      io.write_stdout(words.position(played))
+      Log.line("The picture is in {path}")
+    }
     :hint(puzzle, naps, search) => {
       played = Session(puzzle, naps)
       io.write_stdout(words.hint(played, advise(played, search), search.within))

@@ -1,5 +1,5 @@
 // These tests run the real main on a simulated machine.
-import server/scenarios { CommandResult, run_command }
+import server/scenarios { CommandResult, read_file, run_command }
 
 fn with_tool(scene: fn()) { scenarios.run(main, autostart: false, scene) }
 
@@ -48,7 +48,8 @@ test "play shows the story so far, all of history, and the naps on offer" with s
 
     """
   with_tool(() => {
-    expect run_command("play 2 in:colin out:mabel") == CommandResult { stdout }
+    expect run_command("play 2 in:colin out:mabel")
+      == CommandResult { stdout, stderr: "The picture is in street.svg\n" }
   })
 }
 
@@ -107,5 +108,18 @@ test "from a lost position, the solver says what to take back" with scenarios {
       == "There's no way to finish from here within 12 naps. Take back in:spike.\nFewest naps: 1\nout:colin2\n"
     expect run_command("hint 1 in:colin out:mabel").stdout
       .contains("Take back in:colin out:mabel.\nTry in:dot,")
+  })
+}
+
+test "play saves its picture, unless a nap is refused" with scenarios {
+  with_tool(() => {
+    expect run_command("play 1 in:beau").exit_code == 1 and read_file("street.svg") is none
+
+    expect run_command("play 1 in:dot").exit_code == 0
+    expect read_file("street.svg") == picture.draw(Session(1, ["in:dot"]))
+
+    expect run_command("play 2 -o other.svg").exit_code == 0
+    expect read_file("other.svg") == picture.draw(Session(2, []))
+    expect run_command("play 2 -o missing/other.svg").exit_code == 3
   })
 }

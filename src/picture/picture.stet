@@ -1,0 +1,67 @@
+// The street in every century, one above the other, as an SVG file.
+import markup
+import /src/cast { Century }
+import /src/names
+import /src/session { Session }
+import /src/street { Lot }
+import ./neon { Pen }
+import ./shopfront
+
+const panel_height = 450
+const stop_width = 240  // The tram stop, to the left of No. 1.
+const min_lots = 5
+
+pub fn draw(played: Session) -> Text {
+  puzzle = played.game.puzzle
+  lot_count = max(street.lots(played.game, puzzle.last).size, max(puzzle.goal.size, min_lots))
+  width = stop_width + lot_count * shopfront.width + 20
+
+  var panels = List<Html>(), top = 0
+  for century in puzzle.first..=puzzle.last {
+    panels.push(
+      "<svg id='century{century}' y='{top}' width='{width}' height='{panel_height}'>{panel(played, century, lot_count, width)}</svg>\n"
+    )
+    top += panel_height
+  }
+
+  document: Html = """
+    <svg xmlns='http://www.w3.org/2000/svg' viewBox='0 0 {width} {top}' font-family='Verdana, DejaVu Sans, sans-serif' text-anchor='middle' stroke-linecap='round' stroke-linejoin='round'>
+    <title>Too Polite to Move: {played.page.title}</title>
+    <defs>{neon.definitions()}</defs>
+    <rect width='{width}' height='{top}' fill='#07060f'/>
+    {panels}</svg>
+
+    """
+  document.xml()
+}
+
+fn lot_at(lots: [Lot], at: Size) -> Lot {
+  if at < lots.size { lots[at] } else { :to_let }
+}
+
+fn at_lot(at: Size, drawing: Html) -> Html {
+  "<g transform='translate({stop_width + at * shopfront.width})'>{drawing}</g>\n"
+}
+
+fn panel(played: Session, century: Century, lot_count: Size, width: Int) -> Html {
+  lots = street.lots(played.game, century)
+  untouched = street.lots(played.start(), century)
+  var walls = List<Html>(), lights: List<Html> = [stop_sign(century)]
+  for at in 0..lot_count {
+    lot = lot_at(lots, at)
+    walls.push(at_lot(at, shopfront.woodwork(lot, at + 1)))
+    lights.push(at_lot(at, shopfront.lights(lot, street.sign_at(untouched, at))))
+  }
+
+  // The unpainted rectangle gives the glow room to spread in a street with few lights.
+  """
+    {walls}
+    <g filter='url(#glow)'><rect width='{width}' height='{shopfront.ground}' fill='none'/>{lights}</g>
+    """
+}
+
+fn stop_sign(century: Century) -> Html {
+  pen = Pen { colour: "#ffe9b8", width: 3.2 }
+  number = neon.text(names.ordinal(century), 110, 24, 36, pen)
+  "{number}{neon.text("century", 110, 72, 13, Pen { ..pen, width: 1.8 })}"
+}
