@@ -5,6 +5,7 @@ import /src/names
 import /src/session { Session }
 import /src/street { Lot }
 import ./neon { Pen }
+import ./scenery
 import ./shopfront
 
 const panel_height = 450
@@ -27,9 +28,9 @@ pub fn draw(played: Session) -> Text {
   document: Html = """
     <svg xmlns='http://www.w3.org/2000/svg' viewBox='0 0 {width} {top}' font-family='Verdana, DejaVu Sans, sans-serif' text-anchor='middle' stroke-linecap='round' stroke-linejoin='round'>
     <title>Too Polite to Move: {played.page.title}</title>
-    <defs>{neon.definitions()}</defs>
+    <defs>{neon.definitions()}{scenery.definitions}</defs>
     <rect width='{width}' height='{top}' fill='#07060f'/>
-    {panels}</svg>
+    {panels}{scenery.rain(width, top)}</svg>
 
     """
   document.xml()
@@ -49,14 +50,15 @@ fn panel(played: Session, century: Century, lot_count: Size, width: Int) -> Html
   var walls = List<Html>(), lights: List<Html> = [stop_sign(century)]
   for at in 0..lot_count {
     lot = lot_at(lots, at)
-    walls.push(at_lot(at, shopfront.woodwork(lot, at + 1)))
+    house = scenery.house(century, at, lot.sign() is not none)
+    walls.push(at_lot(at, "{house}{shopfront.woodwork(lot, at + 1)}"))
     lights.push(at_lot(at, shopfront.lights(lot, street.sign_at(untouched, at))))
   }
 
   // The unpainted rectangle gives the glow room to spread in a street with few lights.
   """
-    {walls}
-    <g filter='url(#glow)'><rect width='{width}' height='{shopfront.ground}' fill='none'/>{lights}</g>
+    {scenery.sky(century, width)}{walls}{scenery.road(century, width, panel_height)}
+    <g filter='url(#glow)'><g id='lights{century}'><rect width='{width}' height='{shopfront.ground}' fill='none'/>{lights}</g></g>
     """
 }
 

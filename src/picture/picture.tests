@@ -37,3 +37,11 @@ test "every puzzle has a panel for each century of its line" {
     expect signs_in(svg, century) == street.lots(played.game, century).map(names.lot)
   }
 }
+
+test "whatever the picture refers to is defined in it, once" {
+  svg = draw(Session(9, ["in:priya", "in:pip3"]))
+  for (before, after) in [("href='#", "'"), ("url(#", ")")] {
+    ids = svg.split_text(before).list()[1..].map(part => copy part.cut_text(after).0)
+    for id in Set.of(ids) { expect svg.count(" id='{id}'") == 1 }
+  }
+}
