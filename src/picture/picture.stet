@@ -1,12 +1,14 @@
 // The street in every century, one above the other, as an SVG file.
 import markup
-import /src/cast { Century }
+import /src/cast { Century, present }
 import /src/names
 import /src/session { Session }
 import /src/street { Lot }
+import ./banners
 import ./neon { Pen }
 import ./scenery
 import ./shopfront
+import ./tram
 
 const panel_height = 450
 const stop_width = 240  // The tram stop, to the left of No. 1.
@@ -17,12 +19,16 @@ pub fn draw(played: Session) -> Text {
   lot_count = max(street.lots(played.game, puzzle.last).size, max(puzzle.goal.size, min_lots))
   width = stop_width + lot_count * shopfront.width + 20
 
-  var panels = List<Html>(), top = 0
+  var panels: List<Html> = [banners.title(played, width)], top = banners.title_height
   for century in puzzle.first..=puzzle.last {
     panels.push(
       "<svg id='century{century}' y='{top}' width='{width}' height='{panel_height}'>{panel(played, century, lot_count, width)}</svg>\n"
     )
     top += panel_height
+    if century == present {
+      panels.push("<g transform='translate(0 {top})'>{goal(played, lot_count)}</g>\n")
+      top += banners.goal_height
+    }
   }
 
   document: Html = """
@@ -59,6 +65,7 @@ fn panel(played: Session, century: Century, lot_count: Size, width: Int) -> Html
   """
     {scenery.sky(century, width)}{walls}{scenery.road(century, width, panel_height)}
     <g filter='url(#glow)'><g id='lights{century}'><rect width='{width}' height='{shopfront.ground}' fill='none'/>{lights}</g></g>
+    {tram.draw(played.game.passengers(century), century == played.game.here, width)}
     """
 }
 
@@ -66,4 +73,18 @@ fn stop_sign(century: Century) -> Html {
   pen = Pen { colour: "#ffe9b8", width: 3.2 }
   number = neon.text(names.ordinal(century), 110, 24, 36, pen)
   "{number}{neon.text("century", 110, 72, 13, Pen { ..pen, width: 1.8 })}"
+}
+
+fn goal(played: Session, lot_count: Size) -> Html {
+  lots = street.lots(played.game, present)
+  var parts: List<Html> = [banners.goal_heading()]
+  for at in 0..lot_count {
+    wanted = street.wanted_at(played.page.puzzle.goal, at)
+    found = street.sign_at(lots, at)
+    if at < played.page.puzzle.goal.size or found is not none {
+      parts.push(at_lot(at, banners.goal(wanted, found)))
+    }
+  }
+
+  "{parts}"
 }

@@ -1,11 +1,23 @@
 import /src/book
 import /src/cast { Family, Sign, Trade }
 
+// Each piece of text that follows an `opening`, up to the next `closing`.
+fn between(svg: Str, opening: Str, closing: Str) -> List<Text> {
+  svg.split_text(opening).list()[1..].map(part => copy part.cut_text(closing).0)
+}
+
+fn panel_in(svg: Str, century: Century) -> Text {
+  between(svg, "<svg id='century{century}'", "</svg>")[0]
+}
+
 // The titles of the signs in one century's panel, from No. 1.
 fn signs_in(svg: Str, century: Century) -> List<Text> {
-  (_, some(rest)) = svg.cut_text("<svg id='century{century}'") else panic("no such panel")
-  (inside, _) = rest.cut_text("</svg>")
-  inside.split_text("<title>").list()[1..].map(part => copy part.cut_text("</title>").0)
+  between(panel_in(svg, century), "<title>", "</title>")
+}
+
+fn riders_in(svg: Str, century: Century) -> List<Text> {
+  between(panel_in(svg, century), "class='rider'", "</text>")
+    .map(tag => copy tag.cut('>').1 else "")
 }
 
 test "each century's panel has that century's signs" {
@@ -41,7 +53,21 @@ test "every puzzle has a panel for each century of its line" {
 test "whatever the picture refers to is defined in it, once" {
   svg = draw(Session(9, ["in:priya", "in:pip3"]))
   for (before, after) in [("href='#", "'"), ("url(#", ")")] {
-    ids = svg.split_text(before).list()[1..].map(part => copy part.cut_text(after).0)
-    for id in Set.of(ids) { expect svg.count(" id='{id}'") == 1 }
+    for id in Set.of(between(svg, before, after)) { expect svg.count(" id='{id}'") == 1 }
   }
+}
+
+test "each tram carries its century's shoulders, and one carries you" {
+  svg = draw(Session(2, ["in:colin", "out:mabel"]))
+  expect riders_in(svg, 19).is_empty()
+  expect riders_in(svg, 20) == ["YOU", "Spike", "Colin II"]
+  expect riders_in(svg, 21) == ["Colin III", "Mabel II"]
+}
+
+test "the goal is ticked off, and a shop too many is marked" {
+  svg = draw(Session(2, ["in:colin", "out:mabel", "out:spike"]))
+  expect between(svg, "<desc>", "</desc>")
+    == ["commuter bathhouse: no", "governess oracle: yes", "nothing open: no"]
+  expect svg.contains("3 naps so far")
+  expect draw(Session(1, ["in:dot", "out:beau"])).contains("home in 2 naps")
 }
