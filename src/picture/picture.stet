@@ -58,7 +58,7 @@ fn panel(played: Session, century: Century, lot_count: Size, width: Int) -> Html
     lot = lot_at(lots, at)
     house = scenery.house(century, at, lot.sign() is not none)
     walls.push(at_lot(at, "{house}{shopfront.woodwork(lot, at + 1)}"))
-    lights.push(at_lot(at, shopfront.lights(lot, street.sign_at(untouched, at))))
+    lights.push(at_lot(at, shopfront.lights(lot, street.sign_at(untouched, at), century, at)))
   }
 
   // The unpainted rectangle gives the glow room to spread in a street with few lights.

@@ -1,5 +1,5 @@
 import /src/book
-import /src/cast { Family, Sign, Trade }
+import /src/cast { Family, Person, Trade }
 
 // Each piece of text that follows an `opening`, up to the next `closing`.
 fn between(svg: Str, opening: Str, closing: Str) -> List<Text> {
@@ -35,11 +35,18 @@ test "a sign that you've rewritten is left crossed out" {
 }
 
 test "every shop can be lettered, and its name fits its board" {
-  keeper = each(Family.all).first_member()
-  trade = each(Trade.all)
-  sign = Sign { family: keeper.family, trade }
-  expect shopfront.lights(:open(keeper), sign).text().contains("aria-label='{sign.family.kind}'")
-  expect neon.text_width(sign.family.kind, 12) < 190.0 and neon.text_width(trade.label, 18) < 190.0
+  keeper = Person { family: each(Family.all), generation: each(0..Trade.all.size), born: 21 }
+  sign = keeper.sign()
+  lettering = between(shopfront.lights(:open(keeper), none, 21, 0).text(), "aria-label='", "'")
+  expect lettering == [sign.family.kind, sign.trade.label]
+  expect neon.text_width(sign.family.kind, 12) < 190.0
+    and neon.text_width(sign.trade.label, 18) < 190.0
+}
+
+test "every empty shop has a boast that fits its board" {
+  drawn = shopfront.lights(:to_let, none, each(11..=23), each(0..6))
+  expect between(drawn.text(), "aria-label='", "'") is ["to let", boast]
+    and neon.text_width(boast, 11) < 190.0
 }
 
 test "every puzzle has a panel for each century of its line" {

@@ -1,7 +1,7 @@
 // The ground floor of one lot, and its signs. The origin is the lot's left edge, level with the
 // top of its century's panel.
 import markup
-import /src/cast { Sign }
+import /src/cast { Century, Sign }
 import /src/names
 import /src/street { Lot }
 import ./emblems
@@ -24,12 +24,11 @@ pub fn woodwork(lot: Lot, number: Int) -> Html {
 }
 
 // `before` is the sign that would be here if the player had stayed awake.
-pub fn lights(lot: Lot, before: Sign?) -> Html {
+pub fn lights(lot: Lot, before: Sign?, century: Century, at: Size) -> Html {
   current: Html = match lot {
     :open(keeper) => signs(keeper.sign(), true)
     :back_soon(keeper) => "{signs(keeper.sign(), false)}{neon.text("back in 5 minutes", 82, 258, 7, Pen { colour: "#ffb0a0", width: 1.4 })}"
-    :to_let =>
-      neon.text("to let", middle, 182, 14, Pen { colour: "#4b4770", width: 1.8, is_lit: false })
+    :to_let => advertisement(century, at)
   }
 
   struck: Html = if before is some(old_sign) and before != lot.sign() {
@@ -39,6 +38,37 @@ pub fn lights(lot: Lot, before: Sign?) -> Html {
   }
 
   "{current}{struck}"
+}
+
+// What the letting agent has to say for each century's empty shops.
+table boasts(century: Century) -> Str {
+  11   => "freshly pillaged,dry straw,goat included,near longships,has a roof"
+  12   => "quiet neighbours,handy for matins,few rats,recently blessed,nearly level"
+  13   => "moat views,siege ready,pay in turnips,no dragons,own bucket"
+  14   => "suddenly vacant,just a cough,rats negotiable,well aired,going fast"
+  15   => "leans a bit,flat earth views,now with stairs,witch free,some glass"
+  16   => "priest hole,suit sixth wife,bard upstairs,ruff area,mind your head"
+  17   => "hardly burnt,no dancing,tulips accepted,now with gravity,ghost included"
+  18   => "low window tax,wig storage,gin on tap,no highwaymen,suit fop"
+  19   => "own urchin,fog included,indoor drains,arsenic decor,gas lit"
+  20   => "best asbestos,avocado suite,fax ready,shag carpet,ample parking"
+  21   => "cosy,vibrant area,suit pop up,some wifi,no deposit back"
+  22   => "air extra,above sea level,drone perch,nearly real,moon views"
+  else => "humans welcome,gravity optional,rarely abducted,larger inside,earth views"
+}
+
+// This is dimmer than any shop's sign, so that the shops stand out.
+fn advertisement(century: Century, at: Size) -> Html {
+  choices = boasts(century).split(',').list()
+  heading =
+    neon.text("to let", middle, 170, 16, Pen { colour: "#a8647e", width: 2.0, is_lit: false })
+  boast = neon.text(choices[at % choices.size], middle, 197, 11, Pen {
+    colour: "#6f86b8",
+    width: 1.4,
+    is_lit: false,
+  })
+
+  "{heading}{boast}"
 }
 
 fn signs(sign: Sign, is_lit: Bool) -> Html {
