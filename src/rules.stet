@@ -28,6 +28,44 @@ pub type Game {
   pub readonly here: Century,
   pub readonly founders: List<Founder>,
 }
+  // Nobody who has been moved is ever erased.
+  claim every founder in @founders { is_ever_born(@founders, founder.person) }
+  claim elders_first(@founders)
+  claim @puzzle.first <= @here <= @puzzle.last
+
+// Someone is born if they're a family's first member, or an heir of a founder whose line nobody
+// has carried off in between.
+pub spec fn is_ever_born(founders: [Founder], person: Person) -> Bool {
+  if person.generation == 0 { return person.born == person.family.century }
+  any founder in founders { is_heir(founders, founder, person) }
+}
+
+pub spec fn is_heir(founders: [Founder], founder: Founder, person: Person) -> Bool {
+  descends(founder.person, person)
+    and person.born - founder.settled == person.generation - founder.person.generation
+    and every other in founders {
+      not (descends(founder.person, other.person) and descends(other.person, person))
+    }
+}
+
+pub spec fn descends(elder: Person, younger: Person) -> Bool {
+  elder.family == younger.family and elder.generation < younger.generation
+}
+
+pub spec fn elders_first(founders: [Founder]) -> Bool {
+  every i in 0..founders.size {
+    every j in 0..i {
+      if founders[j].person.family == founders[i].person.family {
+        descends(founders[j].person, founders[i].person)
+      }
+    }
+  }
+}
+
+// Whether leaving the pillow in that century would mean that this person is never born.
+pub spec fn would_erase(game: Game, pillow: Person, century: Century, person: Person) -> Bool {
+  not is_ever_born(game.founders + [Founder { person: pillow, settled: century }], person)
+}
 
 pub fn Game.new(take puzzle: Puzzle) -> Game {
   founders = puzzle.shopkeepers.map(family => Founder {
@@ -40,6 +78,8 @@ pub fn Game.new(take puzzle: Puzzle) -> Game {
 
 // Whether this person is born in history as it now stands.
 fn Game.is_born(self, person: Person) -> Bool {
+  claim result == is_ever_born(@founders, person)
+
   if person.generation == 0 { return person.born == person.family.century }
 
   founder = @founders.last_where(each => is_ancestor(each.person, person)) else return false
@@ -78,6 +118,14 @@ pub fn Game.passengers(self, century: Century) -> List<Person> {
 
 // The conductor wakes you at the terminus, however soft the shoulder.
 pub fn Game.destination(self, nap: Nap) -> Century {
+  // A nap is as long as the shoulder is soft, in the tram's direction, or else ends at the
+  // terminus.
+  spec slept = if nap.direction == :outbound { result - @here } else { @here - result }
+  spec terminus = if nap.direction == :outbound { @puzzle.last } else { @puzzle.first }
+  claim 0 <= slept <= nap.pillow.cloth().softness
+  claim slept == nap.pillow.cloth().softness or result == terminus
+  claim @puzzle.first <= result <= @puzzle.last
+
   softness = nap.pillow.cloth().softness
   match nap.direction {
     :inbound => max(@here - softness, @puzzle.first)
@@ -87,6 +135,22 @@ pub fn Game.destination(self, nap: Nap) -> Century {
 
 // Returns why this nap can't be taken, or none if it can.
 pub fn Game.refusal(self, nap: Nap) -> Refusal? {
+  spec is_offered =
+    nap.pillow.born == @here and @is_aboard(nap.pillow) and @destination(nap) != @here
+  claim (result is none or result is some(:erases(_))) == is_offered
+
+  // A nap is forbidden exactly when it would erase someone who has already been moved.
+  claim if result is none {
+    every moved in @founders {
+      not would_erase(self, nap.pillow, @destination(nap), moved.person)
+    }
+  }
+
+  claim if result is some(:erases(victim)) {
+    @founders.any(moved => moved.person == victim)
+      and would_erase(self, nap.pillow, @destination(nap), victim)
+  }
+
   if nap.pillow.born != @here or not @is_aboard(nap.pillow) { return :not_aboard }
   if @destination(nap) == @here { return :no_tram }
 
@@ -97,12 +161,18 @@ pub fn Game.refusal(self, nap: Nap) -> Refusal? {
 
 // Fails with the nap's Refusal, if it has one.
 pub fn Game.nap(edit self, nap: Nap) {
+  claim fails == ((old self).refusal(nap) is not none)
+  claim self == if succeeds { (old self).after(nap) } else { old self }
+
   if @refusal(nap) is some(reason) { fail reason }
   self = @after(nap)
 }
 
 pub fn Game.after(take self, nap: Nap) -> Game {
   require @refusal(nap) is none
+  claim result.here == (old self).destination(nap)
+  claim result.founders == old @founders + [Founder { person: nap.pillow, settled: result.here }]
+  claim result.puzzle == old @puzzle
 
   here = @destination(nap)
   Game { ..self, here, founders: @founders + [Founder { person: nap.pillow, settled: here }] }
