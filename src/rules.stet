@@ -100,13 +100,34 @@ pub fn Game.is_aboard(self, person: Person) -> Bool {
 }
 
 pub fn Game.passengers(self, century: Century) -> List<Person> {
+  claim every person: Person {
+    result.has(person) == (person.born == century and @is_aboard(person))
+  }
+
   var aboard = List<Person>()
-  for family in @puzzle.passengers {
+  for at, family in @puzzle.passengers {
+    invariant every person in aboard { person.born == century and @is_aboard(person) }
+    invariant every done in @puzzle.passengers[..at] {
+      if done.century == century and @is_aboard(done.first_member()) {
+        aboard.has(done.first_member())
+      }
+    }
+
     person = family.first_member()
     if person.born == century and @is_aboard(person) { aboard.push_unique(person) }
   }
 
-  for founder in @founders {
+  for at, founder in @founders {
+    invariant every person in aboard { person.born == century and @is_aboard(person) }
+    invariant every person: Person {
+      if person.born == century
+          and @is_aboard(person)
+          and (person.generation == 0
+            or any done in @founders[..at] { is_heir(@founders, done, person) }) {
+        aboard.has(person)
+      }
+    }
+
     if founder.settled >= century { continue }
     generation = founder.person.generation + (century - founder.settled)
     heir = Person { family: founder.person.family, generation, born: century }
@@ -186,13 +207,27 @@ pub fn Game.after_all(self, naps: [Nap]) -> Game {
 }
 
 pub fn Game.allowed_naps(self) -> List<Nap> {
+  claim every nap: Nap { result.has(nap) == (@refusal(nap) is none) }
+
   var allowed = List<Nap>()
-  for pillow in @passengers(@here) {
-    for direction in Direction.all {
-      nap = Nap { pillow, direction }
-      if @refusal(nap) is none { allowed.push(nap) }
+  pillows = @passengers(@here)
+  for at, pillow in pillows {
+    invariant every nap: Nap {
+      allowed.has(nap) == (pillows[..at].has(nap.pillow) and @refusal(nap) is none)
     }
+
+    inbound = Nap { pillow, direction: :inbound }
+    outbound = Nap { pillow, direction: :outbound }
+    if @refusal(inbound) is none { allowed.push(inbound) }
+    if @refusal(outbound) is none { allowed.push(outbound) }
   }
 
   allowed
+}
+
+// A nap changes nobody's place on the tram before both of its ends.
+pub proof fn earlier_trams_are_untouched(game: Game, nap: Nap, person: Person) {
+  require game.refusal(nap) is none
+  require person.born < min(game.here, game.destination(nap))
+  claim game.after(nap).is_aboard(person) == game.is_aboard(person)
 }

@@ -1,6 +1,6 @@
 // The street in each century, and whether the present one is what the puzzle asked for.
 import ./cast { Century, Person, Sign, present }
-import ./rules { Founder, Game }
+import ./rules { Founder, Game, Nap }
 
 // A shop whose keeper was carried off holds its lot until the century ends.
 pub type Lot = to_let | open(Person) | back_soon(Person)
@@ -14,6 +14,17 @@ pub fn lots(game: Game, century: Century) -> List<Lot> {
   // Later events are left out here, so that nothing below can let them reach back.
   events = game.founders.filter(founder => min(founder.person.born, founder.settled) <= century)
   replay(events, game.puzzle.first, century)
+}
+
+// A nap changes no street before both of its ends.
+pub proof fn earlier_streets_are_untouched(game: Game, nap: Nap, century: Century) {
+  require game.refusal(nap) is none
+  require century < min(game.here, game.destination(nap))
+  claim if game.after(nap) returns next
+      and lots(next, century) returns now
+      and lots(game, century) returns before {
+    now == before
+  }
 }
 
 fn replay(founders: [Founder], first: Century, last: Century) -> List<Lot> {
@@ -52,6 +63,11 @@ pub fn wanted_at(goal: [Sign?], at: Size) -> Sign? {
 }
 
 pub fn is_won(game: Game) -> Bool {
+  claim result
+    == (game.here == present and every at: Size {
+      sign_at(lots(game, present), at) == wanted_at(game.puzzle.goal, at)
+    })
+
   if game.here != present { return false }
 
   street = lots(game, present)
