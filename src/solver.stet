@@ -3,10 +3,29 @@ import ./cast { longest_nap, present }
 import ./rules { Game, Nap }
 import ./street
 
+// Whether the rules allow each of these naps in turn, and the game is then won.
+pub spec fn wins(game: Game, route: [Nap]) -> Bool {
+  decreases route.size
+
+  nap = route.first() else return street.is_won(game) returns _ and street.is_won(game)
+  game.refusal(nap) is none and game.after(nap) returns _ and wins(game.after(nap), route[1..])
+}
+
 // Returns a shortest way to win, or none if there's none of at most `max_naps`. History can be
 // rewritten for ever, so without a limit the search from a lost position might never end.
 pub fn fewest_naps(game: Game, max_naps: Size) -> List<Nap>? {
-  for nap_count in 0..=max_naps {
+  claim if result is some(route) { wins(game, route) and route.size <= max_naps }
+  claim every other: List<Nap> {
+    if wins(game, other) and other.size <= max_naps {
+      result is some(route) and route.size <= other.size
+    }
+  }
+
+  for nap_count in 0..max_naps + 1 {
+    invariant every other: List<Nap> {
+      if wins(game, other) { other.size >= nap_count }
+    }
+
     if search(game, nap_count) is some(route) { return route }
   }
 
@@ -14,15 +33,46 @@ pub fn fewest_naps(game: Game, max_naps: Size) -> List<Nap>? {
 }
 
 fn search(game: Game, max_naps: Size) -> List<Nap>? {
-  if (game.here - present).abs() > longest_nap * max_naps { return none }
+  claim if result is some(route) { wins(game, route) and route.size <= max_naps }
+  claim if result is none {
+    every other: List<Nap> {
+      if wins(game, other) { other.size > max_naps }
+    }
+  }
+
+  if (game.here - present).abs() > longest_nap * max_naps {
+    prove every other: List<Nap> {
+      if wins(game, other) { other.size > max_naps }
+    } by {
+      home_is_near(game, other)
+    }
+
+    return none
+  }
+
   if street.is_won(game) { return some([]) }
   if max_naps == 0 { return none }
 
-  for nap in game.allowed_naps() {
+  allowed = game.allowed_naps()
+  for at, nap in allowed {
+    invariant every other: List<Nap> {
+      if wins(game, other) and other.size > 0 and allowed[..at].has(other[0]) {
+        other.size > max_naps
+      }
+    }
+
     if search((copy game).after(nap), max_naps - 1) is some(rest) { return [nap] + rest }
   }
 
   none
+}
+
+proof fn home_is_near(game: Game, route: [Nap]) {
+  require wins(game, route)
+  claim (game.here - present).abs() <= longest_nap * route.size
+  decreases route.size
+
+  if route.size > 0 and game.after(route[0]) returns next { home_is_near(next, route[1..]) }
 }
 
 // A way to win: take back all but the first `kept` naps, and then take `route`.
