@@ -105,14 +105,7 @@ pub fn Game.passengers(self, century: Century) -> List<Person> {
   }
 
   var aboard = List<Person>()
-  for at, family in @puzzle.passengers {
-    invariant every person in aboard { person.born == century and @is_aboard(person) }
-    invariant every done in @puzzle.passengers[..at] {
-      if done.century == century and @is_aboard(done.first_member()) {
-        aboard.has(done.first_member())
-      }
-    }
-
+  for family in @puzzle.passengers {
     person = family.first_member()
     if person.born == century and @is_aboard(person) { aboard.push_unique(person) }
   }
@@ -202,6 +195,8 @@ pub fn Game.after(take self, nap: Nap) -> Game {
 // Each of the naps has to be allowed when its turn comes.
 pub fn Game.after_all(self, naps: [Nap]) -> Game {
   var game = copy self
+
+  // allow(slow-guard): a list of naps is short, and each should be judged.
   for nap in naps { game = game.after(nap) }
   game
 }

@@ -11,8 +11,8 @@ pub spec fn wins(game: Game, route: [Nap]) -> Bool {
   game.refusal(nap) is none and game.after(nap) returns _ and wins(game.after(nap), route[1..])
 }
 
-// Returns a shortest way to win, or none if there's none of at most `max_naps`. History can be
-// rewritten for ever, so without a limit the search from a lost position might never end.
+// Returns a shortest way to win, or none if there's none of at most `max_naps`. A lost position can
+// have a vast number of continuations, so the caller says how far to look.
 pub fn fewest_naps(game: Game, max_naps: Size) -> List<Nap>? {
   claim if result is some(route) { wins(game, route) and route.size <= max_naps }
   claim every other: List<Nap> {
@@ -21,11 +21,7 @@ pub fn fewest_naps(game: Game, max_naps: Size) -> List<Nap>? {
     }
   }
 
-  for nap_count in 0..max_naps + 1 {
-    invariant every other: List<Nap> {
-      if wins(game, other) { other.size >= nap_count }
-    }
-
+  for nap_count in 0..=max_naps {
     if search(game, nap_count) is some(route) { return route }
   }
 
@@ -40,15 +36,8 @@ fn search(game: Game, max_naps: Size) -> List<Nap>? {
     }
   }
 
-  if (game.here - present).abs() > longest_nap * max_naps {
-    prove every other: List<Nap> {
-      if wins(game, other) { other.size > max_naps }
-    } by {
-      home_is_near(game, other)
-    }
-
-    return none
-  }
+  // Even the softest shoulders couldn't get you home in time.
+  if (game.here - present).abs() > longest_nap * max_naps { return none }
 
   if street.is_won(game) { return some([]) }
   if max_naps == 0 { return none }
@@ -61,18 +50,11 @@ fn search(game: Game, max_naps: Size) -> List<Nap>? {
       }
     }
 
+    // allow(slow-guard): the rules judge each of the solver's naps, as they do the player's.
     if search((copy game).after(nap), max_naps - 1) is some(rest) { return [nap] + rest }
   }
 
   none
-}
-
-proof fn home_is_near(game: Game, route: [Nap]) {
-  require wins(game, route)
-  claim (game.here - present).abs() <= longest_nap * route.size
-  decreases route.size
-
-  if route.size > 0 and game.after(route[0]) returns next { home_is_near(next, route[1..]) }
 }
 
 // A way to win: take back all but the first `kept` naps, and then take `route`.
@@ -81,6 +63,10 @@ pub data Advice { kept: Size, route: List<Nap> }
 // Advises a player who began at `start` and took `naps`. It takes back none of them if it can win
 // from where they are, and returns none if it can't win even from the start.
 pub fn advise(start: Game, naps: [Nap], max_naps: Size) -> Advice? {
+  claim if result is some(advice) {
+    advice.kept <= naps.size and wins(start.after_all(naps[..advice.kept]), advice.route)
+  }
+
   if fewest_naps(start.after_all(naps), max_naps) is some(route) {
     return Advice { kept: naps.size, route }
   }

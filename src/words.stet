@@ -47,7 +47,7 @@ fn diary(played: Session) -> Text {
   var lines = "", game = played.start()
   for index, nap in played.naps {
     lines.add("Nap {index + 1}: {story_of(game, nap)}\n")
-    game = game.after(nap)
+    game = game.after(nap)  // allow(slow-guard): this runs once for each nap that was typed.
   }
 
   lines
