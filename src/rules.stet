@@ -32,6 +32,7 @@ pub type Game {
   claim every founder in @founders { is_ever_born(@founders, founder.person) }
   claim elders_first(@founders)
   claim @puzzle.first <= @here <= @puzzle.last
+  claim every founder in @founders { @puzzle.first <= founder.settled }
 
 // Someone is born if they're a family's first member, or an heir of a founder whose line nobody
 // has carried off in between.
@@ -128,6 +129,22 @@ pub fn Game.passengers(self, century: Century) -> List<Person> {
   }
 
   aboard
+}
+
+pub spec fn keeps_shop(founders: [Founder], person: Person, century: Int) -> Bool {
+  (any founder in founders { founder.person == person and founder.settled == century })
+    or (person.generation > 0
+      and person.born == century
+      and is_ever_born(founders, person)
+      and every founder in founders { founder.person != person })
+}
+
+// Everyone who has a shop open in this century: its founders, and the heirs who are still there.
+pub fn Game.keepers(self, century: Century) -> List<Person> {
+  claim every person: Person { result.has(person) == keeps_shop(@founders, person, century) }
+
+  newcomers = @founders.filter(founder => founder.settled == century).map(founder => founder.person)
+  newcomers + @passengers(century).filter(person => person.generation > 0)
 }
 
 // The conductor wakes you at the terminus, however soft the shoulder.

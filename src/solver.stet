@@ -1,5 +1,7 @@
 // Finds the fewest naps that finish a puzzle. It knows no rules of its own, and asks the game.
-import ./cast { longest_nap, present }
+part proofs/solver
+
+import ./cast { Family, Person, Sign, longest_nap, present }
 import ./rules { Game, Nap }
 import ./street
 
@@ -39,6 +41,16 @@ fn search(game: Game, max_naps: Size) -> List<Nap>? {
   // Even the softest shoulders couldn't get you home in time.
   if (game.here - present).abs() > longest_nap * max_naps { return none }
 
+  if wrong_families(game) > max_naps {
+    prove every other: List<Nap> {
+      if wins(game, other) { other.size > max_naps }
+    } by {
+      each_wrong_family_takes_a_nap(game, other)
+    }
+
+    return none
+  }
+
   if street.is_won(game) { return some([]) }
   if max_naps == 0 { return none }
 
@@ -55,6 +67,27 @@ fn search(game: Game, max_naps: Size) -> List<Nap>? {
   }
 
   none
+}
+
+// How many families have a shop today that isn't wanted, or lack one that is. A nap only changes
+// the pillow's own family, so each of them will take one.
+fn wrong_families(game: Game) -> Size {
+  claim result == Family.all.count(family => needs_nap(game, family))
+
+  lit = game.keepers(present).map(keeper => keeper.sign())
+  prove every sign: Sign { lit.has(sign) == is_lit(game, sign) }
+  prove every family: Family {
+    is_wrong(family, lit, game.puzzle.goal) == needs_nap(game, family)
+  }
+
+  Family.all.count(family => is_wrong(family, lit, game.puzzle.goal))
+}
+
+fn is_wrong(family: Family, lit: [Sign], goal: [Sign?]) -> Bool {
+  claim result == any sign: Sign { sign.family == family and lit.has(sign) != goal.has(sign) }
+
+  lit.any(sign => sign.family == family and not goal.has(sign))
+    or goal.any(wanted => wanted is some(sign) and sign.family == family and not lit.has(sign))
 }
 
 // A way to win: take back all but the first `kept` naps, and then take `route`.

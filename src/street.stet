@@ -1,6 +1,8 @@
 // The street in each century, and whether the present one is what the puzzle asked for.
+part proofs/street
+
 import ./cast { Century, Person, Sign, present }
-import ./rules { Founder, Game, Nap }
+import ./rules { Founder, Game, Nap, keeps_shop }
 
 // A shop whose keeper was carried off holds its lot until the century ends.
 pub type Lot = to_let | open(Person) | back_soon(Person)
@@ -11,8 +13,14 @@ pub fn Lot.sign(self) -> Sign? {
 
 // The lots from No. 1, as far as the last one that has ever been taken.
 pub fn lots(game: Game, century: Century) -> List<Lot> {
+  // Every pillow and every heir who hasn't been carried off has a shop, and nobody else does.
+  claim every person: Person {
+    result.has(:open(person)) == keeps_shop(game.founders, person, century)
+  }
+
   // Later events are left out here, so that nothing below can let them reach back.
   events = game.founders.filter(founder => min(founder.person.born, founder.settled) <= century)
+  proof inheritance_follows_birth(game, events, century, century)
   replay(events, game.puzzle.first, century)
 }
 
@@ -28,15 +36,40 @@ pub proof fn earlier_streets_are_untouched(game: Game, nap: Nap, century: Centur
 }
 
 fn replay(founders: [Founder], first: Century, last: Century) -> List<Lot> {
+  claim every person: Person {
+    result.has(:open(person)) == runs_shop(founders, first, person, last)
+  }
+
   var street = List<Lot>()
-  for century in first..=last {
-    for edit lot in street { lot = inherited(lot, founders, century) }
-    for founder in founders {
+  for century in first..last + 1 {
+    invariant every person: Person {
+      street.has(:open(person)) == runs_shop(founders, first, person, century - 1)
+    }
+
+    street = handed_down(street, founders, century)
+    spec heirs = street
+    for at, founder in founders {
+      invariant every person: Person {
+        street.has(:open(person))
+          == (heirs.has(:open(person))
+            or any done in founders[..at] { done.person == person and done.settled == century })
+      }
+
       if founder.settled == century { open_shop(edit street, founder.person) }
     }
   }
 
   street
+}
+
+fn handed_down(street: [Lot], founders: [Founder], century: Century) -> List<Lot> {
+  claim every heir: Person {
+    result.has(:open(heir))
+      == (is_at_home(founders, heir, century)
+        and any parent: Person { is_parent(parent, heir) and street.has(:open(parent)) })
+  }
+
+  street.map(lot => inherited(lot, founders, century))
 }
 
 // What the previous century's lot has become by this one.
@@ -48,6 +81,10 @@ fn inherited(lot: Lot, founders: [Founder], century: Century) -> Lot {
 
 // A newcomer takes the lowest number that's to let.
 fn open_shop(edit street: List<Lot>, keeper: Person) {
+  claim every person: Person {
+    street.has(:open(person)) == (person == keeper or (old street).has(:open(person)))
+  }
+
   if street.find(:to_let) is some(at) {
     street[at] = :open(keeper)
   } else {
@@ -67,6 +104,8 @@ pub fn is_won(game: Game) -> Bool {
     == (game.here == present and every at: Size {
       sign_at(lots(game, present), at) == wanted_at(game.puzzle.goal, at)
     })
+
+  claim if result { lots(game, present) returns _ }
 
   if game.here != present { return false }
 

@@ -1,0 +1,72 @@
+// Why the shops that are handed down a century at a time are kept by the people whom the rules say
+// are born.
+part of street
+
+spec fn is_parent(parent: Person, heir: Person) -> Bool {
+  parent.family == heir.family and parent.generation + 1 == heir.generation
+}
+
+spec fn is_at_home(founders: [Founder], heir: Person, century: Int) -> Bool {
+  heir.born == century and every founder in founders { founder.person != heir }
+}
+
+// Whether this person opened a shop in this century, or inherited one.
+spec fn runs_shop(founders: [Founder], first: Int, person: Person, century: Int) -> Bool {
+  decreases century - first + 1
+
+  if century < first { return false }
+  (any founder in founders { founder.person == person and founder.settled == century })
+    or (is_at_home(founders, person, century) and any parent: Person {
+      is_parent(parent, person) and runs_shop(founders, first, parent, century - 1)
+    })
+}
+
+proof fn heir_has_parent(game: Game, heir: Person) {
+  require heir.generation > 0
+  claim rules.is_ever_born(game.founders, heir) == any parent: Person {
+    is_parent(parent, heir) and keeps_shop(game.founders, parent, heir.born - 1)
+  }
+
+  if rules.is_ever_born(game.founders, heir) {
+    prove every founder in game.founders {
+      if rules.is_heir(game.founders, founder, heir) {
+        any parent: Person {
+          is_parent(parent, heir) and keeps_shop(game.founders, parent, heir.born - 1)
+        }
+      }
+    } by {
+      parent = if is_parent(founder.person, heir) {
+        founder.person
+      } else {
+        Person { family: heir.family, generation: heir.generation - 1, born: heir.born - 1 }
+      }
+
+      prove is_parent(parent, heir) and keeps_shop(game.founders, parent, heir.born - 1)
+    }
+  }
+}
+
+proof fn inheritance_follows_birth(game: Game, events: [Founder], last: Int, century: Int) {
+  require century <= last
+  require every founder: Founder {
+    events.has(founder)
+      == (game.founders.has(founder) and min(founder.person.born, founder.settled) <= last)
+  }
+
+  claim every person: Person {
+    runs_shop(events, game.puzzle.first, person, century)
+      == keeps_shop(game.founders, person, century)
+  }
+
+  decreases century - game.puzzle.first + 1
+
+  if century >= game.puzzle.first {
+    inheritance_follows_birth(game, events, last, century - 1)
+    prove every person: Person {
+      runs_shop(events, game.puzzle.first, person, century)
+        == keeps_shop(game.founders, person, century)
+    } by {
+      if person.generation > 0 { heir_has_parent(game, person) }
+    }
+  }
+}
