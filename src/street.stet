@@ -42,10 +42,6 @@ fn replay(founders: [Founder], first: Century, last: Century) -> List<Lot> {
 
   var street = List<Lot>()
   for century in first..last + 1 {
-    invariant every person: Person {
-      street.has(:open(person)) == runs_shop(founders, first, person, century - 1)
-    }
-
     street = handed_down(street, founders, century)
     spec heirs = street
     for at, founder in founders {

@@ -18,18 +18,7 @@ proof fn a_win_has_the_wanted_signs(game: Game, sign: Sign) {
   claim is_lit(game, sign) == game.puzzle.goal.has(sign)
 
   lots = street.lots(game, present)
-  if game.puzzle.goal.find(sign) is some(at) {
-    prove street.sign_at(lots, at) == sign
-    prove lots[at] is :open(keeper) and lots.has(:open(keeper)) and keeper.sign() == sign
-  }
-
-  prove every person: Person {
-    if rules.keeps_shop(game.founders, person, present) { game.puzzle.goal.has(person.sign()) }
-  } by {
-    if lots.find(:open(person)) is some(at) {
-      prove street.sign_at(lots, at) == street.wanted_at(game.puzzle.goal, at)
-    }
-  }
+  if game.puzzle.goal.find(sign) is some(at) { prove street.sign_at(lots, at) == sign }
 }
 
 proof fn other_families_are_untouched(
@@ -41,17 +30,6 @@ proof fn other_families_are_untouched(
   require next.founders == game.founders + [moved] and next.puzzle == game.puzzle
   require family != moved.person.family
   claim needs_nap(next, family) == needs_nap(game, family)
-
-  prove every person: Person {
-    if person.family == family {
-      rules.keeps_shop(next.founders, person, present)
-        == rules.keeps_shop(game.founders, person, present)
-    }
-  }
-
-  prove every sign: Sign {
-    if sign.family == family { is_lit(next, sign) == is_lit(game, sign) }
-  }
 }
 
 proof fn each_wrong_family_takes_a_nap(game: Game, route: [Nap]) {
