@@ -12,6 +12,7 @@ import ./words
 // A nap is a tram and a shoulder, such as in:dot (back in time) or out:colin2 (forward, on Colin
 // II). Give all of your naps each time. Start with `polite play 1`.
 type Command =
+  | rules                                         // explain the game
   | list                                          // list the puzzles
   | trades                                        // show how family businesses change
   | play(puzzle: Int, naps: List<Text>, Drawing)  // take these naps, and draw what came of them
@@ -39,6 +40,7 @@ fn advise(played: Session, search: Search) -> solver.Advice {
 
 fn run(command: Command) {
   match command {
+    :rules => io.write_stdout(words.how_to_play)
     :list => io.write_stdout(words.contents())
     :trades => io.write_stdout(words.trade_guide())
     :play(puzzle, naps, drawing) => {

@@ -123,3 +123,9 @@ test "play saves its picture, unless a nap is refused" with scenarios {
     expect run_command("play 2 -o missing/other.svg").exit_code == 3
   })
 }
+
+test "rules explains the game" with scenarios {
+  with_tool(() => {
+    expect run_command("rules").stdout.contains("A nap is forbidden if")
+  })
+}

@@ -18,6 +18,24 @@ pub fn contents() -> Text {
   lines
 }
 
+pub const how_to_play = """
+  Doze on a stranger's shoulder and they're too polite to move, so they come with you to whichever
+  century you wake in. Each puzzle asks for a present-day street, with you back home in the 21st.
+
+  - in:dot is a nap on Dot, on an inbound tram, which sleeps back. out:dot sleeps forward.
+  - A softer shoulder is a longer nap: armour is good for 1 century, and a monk's wool for 3. The
+    conductor wakes you at the end of the line.
+  - Your pillow gets off for good, and opens a shop at the lowest number that's to let.
+  - In each later century an heir keeps that shop, changes its trade, and rides the tram. Dot's
+    child is Dot II, whom you type as dot2. `polite trades` shows what each trade becomes.
+  - Carry an heir off, and their shop says "back in 5 minutes" until the century ends. Then it's to
+    let. They start again wherever you leave them, in the trade that they know.
+  - A nap is forbidden if it would erase someone you've already moved, so let their ancestors be.
+
+  Give all of your naps each time, as in `polite play 1 in:dot`. To take one back, leave it off.
+
+  """
+
 pub fn trade_guide() -> Text {
   var guide = "Each generation changes the family business, and dresses for it.\n\n"
   for trade in Trade.all {
