@@ -1,5 +1,7 @@
 import /src/book
 import /src/cast { Family, Person, Trade }
+import /src/notation
+import /src/solver
 
 // Each piece of text that follows an `opening`, up to the next `closing`.
 fn between(svg: Str, opening: Str, closing: Str) -> List<Text> {
@@ -77,4 +79,21 @@ test "the goal is ticked off, and a shop too many is marked" {
     == ["commuter bathhouse: no", "governess oracle: yes", "nothing open: no"]
   expect svg.contains("3 naps so far")
   expect draw(Session(1, ["in:dot", "out:beau"])).contains("home in 2 naps")
+}
+
+test "after each puzzle's solution, every century's signs are the ones that the rules give" {
+  number = each(1..=book.pages.size)
+  unplayed = Session(number, [])
+  route = solver.fewest_naps(unplayed.game, unplayed.page.par) else panic("it has a solution")
+  played = Session(number, route.map(notation.write))
+  svg = draw(played)
+  for century in played.page.puzzle.first..=played.page.puzzle.last {
+    expected = street.lots(played.game, century).filter_map(lot => match lot {
+      :open(keeper) => some(names.shop(keeper.sign()))
+      :back_soon(_) => some("closed")
+      :to_let => none
+    })
+
+    expect signs_in(svg, century).filter(title => not title.starts_with("once ")) == expected
+  }
 }
