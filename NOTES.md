@@ -12,3 +12,15 @@
 5. Every puzzle can be finished, under the rules that judge me.
 6. The solver's naps really finish the puzzle, and no fewer would.
 7. The picture shows every century's signs as the rules have them.
+
+## Other rules
+- Home is the 21st century. Each puzzle's line covers some of the 11th to the 23rd, and "every century" means those.
+- A founder never rides the tram again. Only first members who are still aboard, and heirs, can be slept on.
+- Some puzzles begin with a shopkeeper, whose heirs ride the tram like any pillow's.
+- A newcomer takes the lowest number that's to let in that century. A shopkeeper chooses first, and then pillows in the order of your naps. So an early arrival can move later shops along the street.
+- A shop whose keeper is carried off is closed, but holds its lot until that century ends. Their descendants are born wherever they settle instead.
+- A win needs each shop at its own number, and no other shop open. A closed shop counts as an empty lot.
+- You may go on napping after a win. Only the position after your last nap is judged.
+- A refused nap ends the command, and the picture isn't written.
+- When the solver says to take naps back, it has found no finish within its limit from just after the first of them. A longer finish may exist.
+- A sign that the puzzle began with, and that your naps have changed, is drawn crossed out under the window.
