@@ -42,7 +42,7 @@ command, and 3 if output can't be written.
 
 **Only tested:**
 - Every puzzle can be finished, in its par. The solver's naps for all nine are played through.
-- Which lot a shop gets, how trades change, and what heirs wear. These and the rules above are
+- Who is on each tram, which lot a shop gets, what its sign says, and what heirs wear. These are
   compared with a slow model that lives through history.
 - Which naps the solver says to take back.
 - Reading naps, the printed text and the pictures.
