@@ -111,6 +111,16 @@ test "from a lost position, the solver says what to take back" with scenarios {
   })
 }
 
+test "a limit too low for the whole puzzle still finds a finish from part way" with scenarios {
+  with_tool(() => {
+    expect_error("hint 4 --within 3", 1, "there's no way to finish with --within 3")
+    expect run_command("hint 4 in:dot in:beau --within 3").stdout
+      == "There's no way to finish from here within 3 naps. Take back in:beau.\n"
+        + run_command("hint 4 in:dot --within 3").stdout
+    expect_error("hint 4 in:dot in:beau --within 2", 1, "there's no way to finish with --within 2")
+  })
+}
+
 test "play saves its picture, unless a nap is refused" with scenarios {
   with_tool(() => {
     expect run_command("play 1 in:beau").exit_code == 1 and read_file("street.svg") is none

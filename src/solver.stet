@@ -94,7 +94,7 @@ fn is_wrong(family: Family, lit: [Sign], goal: [Sign?]) -> Bool {
 pub data Advice { kept: Size, route: List<Nap> }
 
 // Advises a player who began at `start` and took `naps`. It takes back none of them if it can win
-// from where they are, and returns none if it can't win even from the start.
+// from where they are, and returns none if it can't win however many they take back.
 pub fn advise(start: Game, naps: [Nap], max_naps: Size) -> Advice? {
   claim if result is some(advice) {
     advice.kept <= naps.size and wins(start.after_all(naps[..advice.kept]), advice.route)
@@ -104,8 +104,11 @@ pub fn advise(start: Game, naps: [Nap], max_naps: Size) -> Advice? {
     return Advice { kept: naps.size, route }
   }
 
+  // A low limit can put the finish out of sight from the start, but not from further on.
+  from_start = fewest_naps(start, max_naps) else return step_back(start, naps, max_naps)
+
   // A search that fails is the slowest kind, so find the nap that went wrong by halving.
-  var advice = Advice { kept: 0, route: try fewest_naps(start, max_naps) }
+  var advice = Advice { kept: 0, route: from_start }
   var lost = naps.size
   while lost - advice.kept > 1 {
     middle = (advice.kept + lost) / 2
@@ -117,4 +120,15 @@ pub fn advise(start: Game, naps: [Nap], max_naps: Size) -> Advice? {
   }
 
   advice
+}
+
+// Takes back one nap at a time, until the finish is in sight or only the start is left.
+fn step_back(start: Game, naps: [Nap], max_naps: Size) -> Advice? {
+  for kept in reverse 1..naps.size {
+    if fewest_naps(start.after_all(naps[..kept]), max_naps) is some(route) {
+      return Advice { kept, route }
+    }
+  }
+
+  none
 }
