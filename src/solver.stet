@@ -13,6 +13,10 @@ pub spec fn wins(game: Game, route: [Nap]) -> Bool {
   game.refusal(nap) is none and game.after(nap) returns _ and wins(game.after(nap), route[1..])
 }
 
+pub spec fn can_win(game: Game, max_naps: Int) -> Bool {
+  any route: List<Nap> { wins(game, route) and route.size <= max_naps }
+}
+
 // Returns a shortest way to win, or none if there's none of at most `max_naps`. A lost position can
 // have a vast number of continuations, so the caller says how far to look.
 pub fn fewest_naps(game: Game, max_naps: Size) -> List<Nap>? {
@@ -100,6 +104,22 @@ pub fn advise(start: Game, naps: [Nap], max_naps: Size) -> Advice? {
     advice.kept <= naps.size and wins(start.after_all(naps[..advice.kept]), advice.route)
   }
 
+  // The route is within the limit, and no shorter one wins from there.
+  claim if result is some(advice) {
+    advice.route.size <= max_naps
+      and not can_win(start.after_all(naps[..advice.kept]), advice.route.size - 1)
+  }
+
+  // Naps are taken back only if there's no finish in sight, either now or just after the first.
+  claim if result is some(advice) and advice.kept < naps.size {
+    not can_win(start.after_all(naps), max_naps)
+      and not can_win(start.after_all(naps[..advice.kept + 1]), max_naps)
+  }
+
+  claim if result is none {
+    every kept in 0..=naps.size { not can_win(start.after_all(naps[..kept]), max_naps) }
+  }
+
   if fewest_naps(start.after_all(naps), max_naps) is some(route) {
     return Advice { kept: naps.size, route }
   }
@@ -111,6 +131,9 @@ pub fn advise(start: Game, naps: [Nap], max_naps: Size) -> Advice? {
   var advice = Advice { kept: 0, route: from_start }
   var lost = naps.size
   while lost - advice.kept > 1 {
+    invariant not can_win(start.after_all(naps[..lost]), max_naps)
+    invariant advice.kept < lost <= naps.size
+
     middle = (advice.kept + lost) / 2
     if fewest_naps(start.after_all(naps[..middle]), max_naps) is some(route) {
       advice = Advice { kept: middle, route }
@@ -125,6 +148,10 @@ pub fn advise(start: Game, naps: [Nap], max_naps: Size) -> Advice? {
 // Takes back one nap at a time, until the finish is in sight or only the start is left.
 fn step_back(start: Game, naps: [Nap], max_naps: Size) -> Advice? {
   for kept in reverse 1..naps.size {
+    invariant every later in kept..naps.size {
+      not can_win(start.after_all(naps[..later]), max_naps)
+    }
+
     if fewest_naps(start.after_all(naps[..kept]), max_naps) is some(route) {
       return Advice { kept, route }
     }

@@ -1,3 +1,4 @@
+import ./book
 import ./cast { Sign }
 import ./rules { Puzzle }
 
@@ -68,5 +69,43 @@ test "advice wins after any naps, and takes back only a nap that loses" (choices
   expect street.is_won(start.after_all(naps[..advice.kept] + advice.route))
   if advice.kept < naps.size {
     expect fewest_naps(start.after_all(naps[..advice.kept + 1]), 6) is none
+  }
+}
+
+// The fewest naps that win, found by trying everything.
+fn distance(game: Game, max_naps: Size) -> Size? {
+  if street.is_won(game) { return 0 }
+  if max_naps == 0 { return none }
+
+  1 + try game.allowed_naps().filter_map(nap => distance(game.after(nap), max_naps - 1)).min()
+}
+
+// Every way to take up to `max_naps` naps.
+fn openings(game: Game, max_naps: Size) -> List<List<Nap>> {
+  var found: List<List<Nap>> = [[]]
+  if max_naps == 0 { return found }
+
+  for nap in game.allowed_naps() {
+    for rest in openings(game.after(nap), max_naps - 1) { found.push([nap] + rest) }
+  }
+
+  found
+}
+
+test "advice agrees with trying everything, with limits on both sides of par" {
+  start = Game(book.pages[3].puzzle)
+  max_naps = each(0..=5)
+  for naps in openings(start, 4) {
+    distances =
+      List.filled_by(naps.size + 1, kept => distance(start.after_all(naps[..kept]), max_naps))
+    advice = advise(start, naps, max_naps)
+    expect (advice is none) == distances.all(naps_left => naps_left is none)
+
+    some(Advice { kept, route }) = advice else continue
+    expect distances[kept] == route.size
+    expect street.is_won(start.after_all(naps[..kept] + route))
+    if kept < naps.size {
+      expect distances[naps.size] is none and distances[kept + 1] is none
+    }
   }
 }
