@@ -69,6 +69,13 @@ pub spec fn would_erase(game: Game, pillow: Person, century: Century, person: Pe
 }
 
 pub fn Game.new(take puzzle: Puzzle) -> Game {
+  // You begin at home, and only the puzzle's shopkeepers have settled.
+  claim result.here == present and result.puzzle == old puzzle
+  claim result.founders.size == result.puzzle.shopkeepers.size
+  claim every at, family in result.puzzle.shopkeepers {
+    result.founders[at] == Founder { person: family.first_member(), settled: family.century }
+  }
+
   founders = puzzle.shopkeepers.map(family => Founder {
     person: family.first_member(),
     settled: family.century,
@@ -209,12 +216,53 @@ pub fn Game.after(take self, nap: Nap) -> Game {
   Game { ..self, here, founders: @founders + [Founder { person: nap.pillow, settled: here }] }
 }
 
+// Whether the rules allow each of these naps in turn, and they take `start` to `end`.
+pub spec fn leads_to(start: Game, naps: [Nap], end: Game) -> Bool {
+  decreases naps.size
+
+  nap = naps.last() else return end == start
+  any before: Game {
+    leads_to(start, naps[..naps.size - 1], before)
+      and before.refusal(nap) is none
+      and before.after(nap) returns _
+      and before.after(nap) == end
+  }
+}
+
+// So the solver, which takes a player's naps again, reaches the position that the player sees.
+pub proof fn naps_lead_to_one_game(start: Game, naps: [Nap], end: Game) {
+  require leads_to(start, naps, end)
+  claim every other: Game {
+    if leads_to(start, naps, other) { other == end }
+  }
+
+  decreases naps.size
+
+  if naps.size > 0 {
+    prove every before: Game {
+      if leads_to(start, naps[..naps.size - 1], before) {
+        every other: Game {
+          if leads_to(start, naps[..naps.size - 1], other) { other == before }
+        }
+      }
+    } by {
+      naps_lead_to_one_game(start, naps[..naps.size - 1], before)
+    }
+  }
+}
+
 // Each of the naps has to be allowed when its turn comes.
 pub fn Game.after_all(self, naps: [Nap]) -> Game {
-  var game = copy self
+  claim leads_to(self, naps, result)
 
-  // allow(slow-guard): a list of naps is short, and each should be judged.
-  for nap in naps { game = game.after(nap) }
+  var game = copy self
+  for at, nap in naps {
+    invariant leads_to(self, naps[..at], game)
+
+    // allow(slow-guard): a list of naps is short, and each should be judged.
+    game = game.after(nap)
+  }
+
   game
 }
 

@@ -97,46 +97,49 @@ fn is_wrong(family: Family, lit: [Sign], goal: [Sign?]) -> Bool {
 // A way to win: take back all but the first `kept` naps, and then take `route`.
 pub data Advice { kept: Size, route: List<Nap> }
 
-// Advises a player who began at `start` and took `naps`. It takes back none of them if it can win
-// from where they are, and returns none if it can't win however many they take back.
-pub fn advise(start: Game, naps: [Nap], max_naps: Size) -> Advice? {
-  claim if result is some(advice) {
-    advice.kept <= naps.size and wins(start.after_all(naps[..advice.kept]), advice.route)
-  }
+// Whether the route wins within the limit once those naps are kept, and no shorter one would.
+pub spec fn is_shortest_finish(advice: Advice, start: Game, naps: [Nap], max_naps: Int) -> Bool {
+  advice.kept <= naps.size
+    and advice.route.size <= max_naps
+    and start.after_all(naps[..advice.kept]) returns _
+    and wins(start.after_all(naps[..advice.kept]), advice.route)
+    and not can_win(start.after_all(naps[..advice.kept]), advice.route.size - 1)
+}
 
-  // The route is within the limit, and no shorter one wins from there.
-  claim if result is some(advice) {
-    advice.route.size <= max_naps
-      and not can_win(start.after_all(naps[..advice.kept]), advice.route.size - 1)
-  }
+// Whether there's no finish within the limit, after these naps.
+pub spec fn is_lost(start: Game, naps: [Nap], max_naps: Int) -> Bool {
+  start.after_all(naps) returns _ and not can_win(start.after_all(naps), max_naps)
+}
+
+// Advises a player who began at `start` and took `naps`.
+pub fn advise(start: Game, naps: [Nap], max_naps: Size) -> Advice? {
+  claim if result is some(advice) { is_shortest_finish(advice, start, naps, max_naps) }
 
   // Naps are taken back only if there's no finish in sight, either now or just after the first.
   claim if result is some(advice) and advice.kept < naps.size {
-    not can_win(start.after_all(naps), max_naps)
-      and not can_win(start.after_all(naps[..advice.kept + 1]), max_naps)
+    is_lost(start, naps, max_naps) and is_lost(start, naps[..advice.kept + 1], max_naps)
   }
 
+  // There's advice unless no finish is in sight, however many naps are taken back.
   claim if result is none {
-    every kept in 0..=naps.size { not can_win(start.after_all(naps[..kept]), max_naps) }
+    every kept in 0..=naps.size { is_lost(start, naps[..kept], max_naps) }
   }
 
-  if fewest_naps(start.after_all(naps), max_naps) is some(route) {
-    return Advice { kept: naps.size, route }
-  }
+  if finish_from(start, naps, naps.size, max_naps) is some(advice) { return advice }
 
   // A low limit can put the finish out of sight from the start, but not from further on.
-  from_start = fewest_naps(start, max_naps) else return step_back(start, naps, max_naps)
+  var advice = finish_from(start, naps, 0, max_naps) else return step_back(start, naps, max_naps)
 
   // A search that fails is the slowest kind, so find the nap that went wrong by halving.
-  var advice = Advice { kept: 0, route: from_start }
   var lost = naps.size
   while lost - advice.kept > 1 {
-    invariant not can_win(start.after_all(naps[..lost]), max_naps)
     invariant advice.kept < lost <= naps.size
+    invariant is_shortest_finish(advice, start, naps, max_naps)
+      and is_lost(start, naps[..lost], max_naps)
 
     middle = (advice.kept + lost) / 2
-    if fewest_naps(start.after_all(naps[..middle]), max_naps) is some(route) {
-      advice = Advice { kept: middle, route }
+    if finish_from(start, naps, middle, max_naps) is some(later) {
+      advice = later
     } else {
       lost = middle
     }
@@ -147,15 +150,26 @@ pub fn advise(start: Game, naps: [Nap], max_naps: Size) -> Advice? {
 
 // Takes back one nap at a time, until the finish is in sight or only the start is left.
 fn step_back(start: Game, naps: [Nap], max_naps: Size) -> Advice? {
-  for kept in reverse 1..naps.size {
-    invariant every later in kept..naps.size {
-      not can_win(start.after_all(naps[..later]), max_naps)
-    }
+  claim if result is some(advice) { is_shortest_finish(advice, start, naps, max_naps) }
+  claim every later in (result?.kept else 0) + 1..naps.size {
+    is_lost(start, naps[..later], max_naps)
+  }
 
-    if fewest_naps(start.after_all(naps[..kept]), max_naps) is some(route) {
-      return Advice { kept, route }
-    }
+  for kept in reverse 1..naps.size {
+    invariant every later in kept..naps.size { is_lost(start, naps[..later], max_naps) }
+
+    if finish_from(start, naps, kept, max_naps) is some(advice) { return advice }
   }
 
   none
+}
+
+fn finish_from(start: Game, naps: [Nap], kept: Size, max_naps: Size) -> Advice? {
+  claim if result is some(advice) {
+    advice.kept == kept and is_shortest_finish(advice, start, naps, max_naps)
+  }
+
+  claim if result is none { is_lost(start, naps[..kept], max_naps) }
+
+  Advice { kept, route: try fewest_naps(start.after_all(naps[..kept]), max_naps) }
 }
