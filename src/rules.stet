@@ -34,6 +34,9 @@ pub type Game {
   claim @puzzle.first <= @here <= @puzzle.last
   claim every founder in @founders { @puzzle.first <= founder.settled }
 
+  // A line spans at most 12 generations, so there's always room to count one more.
+  claim every founder in @founders { founder.person.generation <= 12 * @founders.size }
+
 // Someone is born if they're a family's first member, or an heir of a founder whose line nobody
 // has carried off in between.
 pub spec fn is_ever_born(founders: [Founder], person: Person) -> Bool {

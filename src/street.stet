@@ -1,5 +1,5 @@
 // The street in each century, and whether the present one is what the puzzle asked for.
-part proofs/street
+part proofs/street, proofs/lots
 
 import ./cast { Century, Person, Sign, present }
 import ./rules { Founder, Game, Nap, keeps_shop }
@@ -18,10 +18,59 @@ pub fn lots(game: Game, century: Century) -> List<Lot> {
     result.has(:open(person)) == keeps_shop(game.founders, person, century)
   }
 
+  claim result == street_in(game.founders, game.puzzle.first, century)
+
   // Later events are left out here, so that nothing below can let them reach back.
   events = game.founders.filter(founder => min(founder.person.born, founder.settled) <= century)
   proof inheritance_follows_birth(game, events, century, century)
+  proof later_events_are_idle(game.founders, game.puzzle.first, century, century)
   replay(events, game.puzzle.first, century)
+}
+
+// An heir has the parent's lot, which is closed if they've been carried off. Any other lot is to
+// let or a newcomer's, and the street never gets shorter.
+pub proof fn heirs_keep_the_lot(game: Game, century: Century) {
+  require game.puzzle.first < century
+  claim if lots(game, century - 1) returns before and lots(game, century) returns now {
+    before.size <= now.size and every at, lot in now {
+      if at < before.size and before[at] is :open(parent) {
+        is_left_to_heir(lot, parent, game.founders, century)
+      } else {
+        lot == :to_let or went_to_newcomer(lot, game.founders, century)
+      }
+    }
+  }
+
+  prove every parent: Person {
+    if keeps_shop(game.founders, parent, century - 1) { parent.generation < 1 << 56 }
+  }
+
+  newcomers_fill_gaps(
+    inheritance(game.founders, game.puzzle.first, century),
+    game.founders,
+    century,
+  )
+}
+
+spec fn is_parent(parent: Person, heir: Person) -> Bool {
+  parent.family == heir.family and parent.generation + 1 == heir.generation
+}
+
+spec fn is_at_home(founders: [Founder], heir: Person, century: Int) -> Bool {
+  heir.born == century and every founder in founders { founder.person != heir }
+}
+
+spec fn is_left_to_heir(lot: Lot, parent: Person, founders: [Founder], century: Int) -> Bool {
+  match lot {
+    :to_let => false
+    :open(heir) => is_parent(parent, heir) and is_at_home(founders, heir, century)
+    :back_soon(heir) =>
+      is_parent(parent, heir) and heir.born == century and not is_at_home(founders, heir, century)
+  }
+}
+
+spec fn went_to_newcomer(lot: Lot, founders: [Founder], century: Int) -> Bool {
+  any founder in founders { founder.settled == century and lot == :open(founder.person) }
 }
 
 // A nap changes no street before both of its ends.
@@ -40,11 +89,16 @@ fn replay(founders: [Founder], first: Century, last: Century) -> List<Lot> {
     result.has(:open(person)) == runs_shop(founders, first, person, last)
   }
 
+  claim result == street_in(founders, first, last)
+
   var street = List<Lot>()
   for century in first..last + 1 {
+    invariant street == street_in(founders, first, century - 1)
+
     street = handed_down(street, founders, century)
     spec heirs = street
     for at, founder in founders {
+      invariant street == with_newcomers(heirs, founders[..at], century)
       invariant every person: Person {
         street.has(:open(person))
           == (heirs.has(:open(person))
@@ -65,11 +119,15 @@ fn handed_down(street: [Lot], founders: [Founder], century: Century) -> List<Lot
         and any parent: Person { is_parent(parent, heir) and street.has(:open(parent)) })
   }
 
+  claim result == street.map(lot => next_lot(lot, founders, century))
+
   street.map(lot => inherited(lot, founders, century))
 }
 
 // What the previous century's lot has become by this one.
 fn inherited(lot: Lot, founders: [Founder], century: Century) -> Lot {
+  claim result == next_lot(lot, founders, century)
+
   :open(parent) = lot else return :to_let
   heir = Person { family: parent.family, generation: parent.generation + 1, born: century }
   if founders.any(founder => founder.person == heir) { :back_soon(heir) } else { :open(heir) }
@@ -80,6 +138,8 @@ fn open_shop(edit street: List<Lot>, keeper: Person) {
   claim every person: Person {
     street.has(:open(person)) == (person == keeper or (old street).has(:open(person)))
   }
+
+  claim street == with_shop(old street, keeper)
 
   if street.find(:to_let) is some(at) {
     street[at] = :open(keeper)

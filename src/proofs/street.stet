@@ -2,14 +2,6 @@
 // are born.
 part of street
 
-spec fn is_parent(parent: Person, heir: Person) -> Bool {
-  parent.family == heir.family and parent.generation + 1 == heir.generation
-}
-
-spec fn is_at_home(founders: [Founder], heir: Person, century: Int) -> Bool {
-  heir.born == century and every founder in founders { founder.person != heir }
-}
-
 // Whether this person opened a shop in this century, or inherited one.
 spec fn runs_shop(founders: [Founder], first: Int, person: Person, century: Int) -> Bool {
   decreases century - first + 1
