@@ -73,6 +73,46 @@ spec fn went_to_newcomer(lot: Lot, founders: [Founder], century: Int) -> Bool {
   any founder in founders { founder.settled == century and lot == :open(founder.person) }
 }
 
+// A newcomer passes over no lot that's to let. They choose in the order of the game's founders,
+// which is the puzzle's shopkeepers and then each pillow in turn.
+pub proof fn newcomers_take_the_lowest_lot(game: Game, century: Century) {
+  claim if lots(game, century) returns now { chose_in_turn(now, game.founders, century) }
+
+  if game.puzzle.first <= century {
+    heirs = inheritance(game.founders, game.puzzle.first, century)
+    prove every founder in game.founders { not heirs.has(:open(founder.person)) }
+    newcomers_choose_in_turn(heirs, game.founders, century)
+  }
+}
+
+spec fn chose_in_turn(street: [Lot], founders: [Founder], century: Int) -> Bool {
+  every turn, founder in founders {
+    every at, lot in street {
+      if founder.settled == century and lot == :open(founder.person) {
+        every lower in 0..at {
+          street[lower] != :to_let and every later in turn + 1..founders.size {
+            street[lower] != :open(founders[later].person)
+          }
+        }
+      }
+    }
+  }
+}
+
+pub proof fn nobody_keeps_two_shops(game: Game, century: Century) {
+  claim if lots(game, century) returns now { has_one_shop_each(now) }
+
+  keepers_are_distinct(game, century)
+}
+
+spec fn has_one_shop_each(street: [Lot]) -> Bool {
+  every at, lot in street {
+    every lower in 0..at {
+      if lot is :open(_) { street[lower] != lot }
+    }
+  }
+}
+
 // A nap changes no street before both of its ends.
 pub proof fn earlier_streets_are_untouched(game: Game, nap: Nap, century: Century) {
   require game.refusal(nap) is none

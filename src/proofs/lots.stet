@@ -80,3 +80,65 @@ proof fn newcomers_fill_gaps(street: [Lot], founders: [Founder], century: Int) {
     newcomers_fill_gaps(street, founders[..founders.size - 1], century)
   }
 }
+
+proof fn newcomers_choose_in_turn(street: [Lot], founders: [Founder], century: Int) {
+  require rules.elders_first(founders)
+  require every founder in founders { not street.has(:open(founder.person)) }
+  claim chose_in_turn(with_newcomers(street, founders, century), founders, century)
+  claim if has_one_shop_each(street) {
+    has_one_shop_each(with_newcomers(street, founders, century))
+  }
+
+  if founders.last() is some(founder) {
+    earlier = founders[..founders.size - 1]
+    newcomers_choose_in_turn(street, earlier, century)
+    newcomers_fill_gaps(street, earlier, century)
+    prove every other in earlier { other.person != founder.person }
+    prove not with_newcomers(street, earlier, century).has(:open(founder.person))
+  }
+}
+
+// Two people of one family and generation can't both be born.
+proof fn a_generation_has_one_member(game: Game, one: Person, other: Person) {
+  require rules.is_ever_born(game.founders, one) and rules.is_ever_born(game.founders, other)
+  require one.family == other.family and one.generation == other.generation
+  claim one == other
+}
+
+proof fn keepers_are_distinct(game: Game, century: Int) {
+  spec street = street_in(game.founders, game.puzzle.first, century)
+  claim has_one_shop_each(street)
+  claim every lot in street {
+    if lot is :open(keeper) { keeps_shop(game.founders, keeper, century) }
+  }
+
+  decreases century - game.puzzle.first + 1
+
+  if century >= game.puzzle.first {
+    keepers_are_distinct(game, century - 1)
+    before = street_in(game.founders, game.puzzle.first, century - 1)
+    heirs = inheritance(game.founders, game.puzzle.first, century)
+    prove every at in 0..heirs.size {
+      if heirs[at] is :open(heir) { keeps_shop(game.founders, heir, century) }
+    } by {
+      if heirs[at] is :open(heir) and before[at] is :open(parent) {
+        prove is_parent(parent, heir) and keeps_shop(game.founders, parent, heir.born - 1)
+        heir_has_parent(game, heir)
+      }
+    }
+
+    prove every at in 0..heirs.size {
+      every lower in 0..at {
+        if heirs[at] is :open(_) { heirs[lower] != heirs[at] }
+      }
+    } by {
+      if before[at] is :open(one) and before[lower] is :open(other) and heirs[lower] == heirs[at] {
+        a_generation_has_one_member(game, one, other)
+      }
+    }
+
+    prove every founder in game.founders { not heirs.has(:open(founder.person)) }
+    newcomers_fill_gaps(heirs, game.founders, century)
+    newcomers_choose_in_turn(heirs, game.founders, century)
+  }
+}
