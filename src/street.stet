@@ -188,6 +188,38 @@ fn open_shop(edit street: List<Lot>, keeper: Person) {
   }
 }
 
+// What the pillow's own shop would say today after this nap, or none if it wouldn't have opened.
+pub fn forecast(game: Game, nap: Nap) -> Sign? {
+  claim (result is none) == (game.destination(nap) > present)
+  claim if game.refusal(nap) is none
+      and game.after(nap) returns next
+      and lots(next, present) returns today {
+    (result is none or any lot in today { is_dynasty_of(nap.pillow, lot) }) and every lot in today {
+      if is_dynasty_of(nap.pillow, lot) { lot.sign() == result }
+    }
+  } by {
+    if game.refusal(nap) is none
+        and game.after(nap) returns next
+        and lots(next, present) returns today {
+      the_last_pillow_has_one_line(game, next, nap.pillow)
+      if next.here <= present {
+        prove today.has(:open(heir_today(nap.pillow, next.here)))
+        trades_follow_on(nap.pillow.family.trade, nap.pillow.generation, present - next.here)
+      }
+    }
+  }
+
+  century = game.destination(nap)
+  if century > present { return none }
+
+  Sign { family: nap.pillow.family, trade: nap.pillow.trade().after(present - century) }
+}
+
+// Whether this is an open shop of the founder's, or of one of their descendants.
+spec fn is_dynasty_of(founder: Person, lot: Lot) -> Bool {
+  lot is :open(keeper) and (keeper == founder or rules.descends(founder, keeper))
+}
+
 // The sign that's lit at this place in the street, where 0 is No. 1.
 pub fn sign_at(street: [Lot], at: Size) -> Sign? { (try street.get(at)).sign() }
 

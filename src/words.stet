@@ -148,13 +148,9 @@ fn prospects(played: Session) -> Text {
 }
 
 fn forecast(game: Game, nap: Nap) -> Text {
-  century = game.destination(nap)
-  if century > present {
-    return "to the {ordinal(century)}, too late to open a shop today"
-  }
-
-  sign = Sign { family: nap.pillow.family, trade: nap.pillow.trade().after(present - century) }
-  "to the {ordinal(century)}, for {names.with_article(names.shop(sign))} today"
+  century = ordinal(game.destination(nap))
+  sign = street.forecast(game, nap) else return "to the {century}, too late to open a shop today"
+  "to the {century}, for {names.with_article(names.shop(sign))} today"
 }
 
 fn refusal(reason: Refusal) -> Text {

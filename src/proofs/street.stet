@@ -62,3 +62,40 @@ proof fn inheritance_follows_birth(game: Game, events: [Founder], last: Int, cen
     }
   }
 }
+
+// Who has a founder's shop today, if none of the line is carried off.
+fn heir_today(founder: Person, settled: Century) -> Person {
+  if settled >= present { return founder }
+  Person { ..founder, generation: founder.generation + (present - settled), born: present }
+}
+
+proof fn the_last_pillow_has_one_line(game: Game, next: Game, pillow: Person) {
+  require next.founders == game.founders + [Founder { person: pillow, settled: next.here }]
+  claim heir_today(pillow, next.here) returns _
+  claim if next.here <= present {
+    keeps_shop(next.founders, heir_today(pillow, next.here), present)
+  }
+
+  claim every keeper: Person {
+    if keeps_shop(next.founders, keeper, present)
+        and (keeper == pillow or rules.descends(pillow, keeper)) {
+      next.here <= present and keeper == heir_today(pillow, next.here)
+    }
+  }
+
+  last = next.founders[game.founders.size]
+  prove every founder in game.founders {
+    if founder.person.family == pillow.family { rules.descends(founder.person, pillow) }
+  }
+
+  if next.here < present {
+    prove rules.is_heir(next.founders, last, heir_today(pillow, next.here))
+  }
+}
+
+proof fn trades_follow_on(trade: cast.Trade, first: Size, more: Size) {
+  require first + more <= 1 << 56
+  claim trade.after(first).after(more) == trade.after(first + more)
+
+  prove every n in 0..12 { Int(cast.Trade.all[n]) == n }
+}

@@ -1,0 +1,87 @@
+// These read what's printed, do as it says, and look at what comes of it.
+import ./helpers { nap_on, wander }
+
+// What the last nap did, in a forecast's words, going by the street alone.
+fn outcome(played: Session) -> Text {
+  pillow = played.naps[played.naps.size - 1].pillow
+  signs = street.lots(played.game, present).filter_map(lot => {
+    :open(keeper) = lot else return none
+    if keeper.family != pillow.family or keeper.generation < pillow.generation { return none }
+    some(names.with_article(names.lot(lot)))
+  })
+
+  shop = if signs.is_empty() { "too late to open a shop" } else { "for {signs.join(" and ")}" }
+  "to the {ordinal(played.game.here)}, {shop} today"
+}
+
+test "each nap on offer does what's printed beside it" (puzzle: u8, choices: List<u8>) {
+  played = wander(puzzle, choices)
+  if street.is_won(played.game) { return }
+
+  told = position(played)
+  var offered = List<Text>()
+  for line in told.lines().filter(line => line.starts_with("  in:") or line.starts_with("  out:")) {
+    (word, some(rest)) = line.trim().cut(' ') else panic("each nap has a remark")
+    remark = rest.trim()
+    if remark.starts_with("forbidden:") {
+      expect nap_on(played, [word]) fails :refused(_, _, :erases(_))
+    } else if remark.starts_with("no tram:") {
+      expect nap_on(played, [word]) fails :refused(_, _, :no_tram)
+    } else {
+      expect remark == outcome(nap_on(played, [word]))
+      offered.push(word)
+    }
+  }
+
+  expect offered.sorted() == played.game.allowed_naps().map(notation.write).sorted()
+  expect told.ends_with("Take back a nap.\n") == offered.is_empty()
+}
+
+test "a forecast may be for an heir's second start, or for no shop at all" {
+  told = position(Session(4, []))
+  expect told.contains("  in:grace5    to the 18th, for a pirate ironmonger today\n")
+  expect told.contains("  out:dot      to the 22nd, too late to open a shop today\n")
+}
+
+// The session once the naps that these words say to take back are gone.
+fn taken_back(played: Session, told: Str) -> Session {
+  typed = played.naps.map(notation.write)
+  some(rest) = told.lines()[0].cut_text("Take back ").1 else return copy played
+  undone: List<Text> = rest.trim_suffix(".").words().map(word => copy word)
+  expect not undone.is_empty() and typed.last_items(undone.size) == undone
+  Session(played.number, typed[..typed.size - undone.size])
+}
+
+test "doing as a solution or a hint says finishes the puzzle" (
+  puzzle: u8,
+  choices: List<u8>,
+  limit: u8,
+) {
+  played = wander(puzzle % 6, choices)  // The last three take longer to search.
+  max_naps = Int(limit) % 8
+  advice = solver.advise(played.start(), played.naps, max_naps) else return
+  solved = solution(played, advice, max_naps)
+  hinted = hint(played, advice, max_naps)
+  resumed = taken_back(played, solved)
+  expect taken_back(played, hinted).naps == resumed.naps
+
+  if street.is_won(resumed.game) {
+    expect solved.ends_with(nothing_to_do) and hinted.ends_with(nothing_to_do)
+    return
+  }
+
+  [.., heading, last] = solved.lines() else panic("a solution has two lines")
+  route: List<Text> = last.words().map(word => copy word)
+  expect heading == "Fewest naps: {route.size}"
+  expect street.is_won(nap_on(resumed, route).game)
+
+  promise = "You can finish in {route.size.with_noun("nap", "naps")}, counting that one."
+  expect hinted.ends_with("Try {route[0]}, {outcome(nap_on(resumed, route[..1]))}. {promise}\n")
+}
+
+test "after a nap too many, the advice is just to take it back" {
+  played = Session(1, ["in:dot", "out:beau", "in:colin"])
+  advice = solver.advise(played.start(), played.naps, 12) else panic("it was won")
+  expect hint(played, advice, 12)
+    == "There's no way to finish from here within 12 naps. Take back in:colin.\n{nothing_to_do}"
+}
