@@ -39,6 +39,10 @@ fn advise(played: Session, search: Search) -> solver.Advice {
 }
 
 fn run(command: Command) {
+  // A refused nap leaves the last picture as it was.
+  claim before io.save(_, _, _) { Session.new returned _ }
+  claim never uses files except [io.save]
+
   match command {
     :rules => io.write_stdout(words.how_to_play)
     :list => io.write_stdout(words.contents())

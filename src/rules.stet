@@ -105,6 +105,11 @@ fn is_ancestor(elder: Person, younger: Person) -> Bool {
 // Everyone rides the tram in the century of their birth, except founders, who have got off for
 // good.
 pub fn Game.is_aboard(self, person: Person) -> Bool {
+  claim result
+    == (is_ever_born(@founders, person)
+      and (person.generation > 0 or @puzzle.passengers.has(person.family))
+      and every founder in @founders { founder.person != person })
+
   @is_born(person)
     and (person.generation > 0 or @puzzle.passengers.has(person.family))
     and not @founders.any(founder => founder.person == person)

@@ -8,6 +8,12 @@ import ./rules { Founder, Game, Nap, keeps_shop }
 pub type Lot = to_let | open(Person) | back_soon(Person)
 
 pub fn Lot.sign(self) -> Sign? {
+  // A closed shop counts as an empty lot.
+  claim match self {
+    :open(keeper) => result == keeper.sign()
+    :back_soon(_) | :to_let => result is none
+  }
+
   if self is :open(keeper) { keeper.sign() } else { none }
 }
 
@@ -221,9 +227,15 @@ spec fn is_dynasty_of(founder: Person, lot: Lot) -> Bool {
 }
 
 // The sign that's lit at this place in the street, where 0 is No. 1.
-pub fn sign_at(street: [Lot], at: Size) -> Sign? { (try street.get(at)).sign() }
+pub fn sign_at(street: [Lot], at: Size) -> Sign? {
+  claim if at < street.size { result == street[at].sign() } else { result is none }
+
+  (try street.get(at)).sign()
+}
 
 pub fn wanted_at(goal: [Sign?], at: Size) -> Sign? {
+  claim every sign: Sign { (result == sign) == (at < goal.size and goal[at] == sign) }
+
   if at < goal.size { goal[at] } else { none }
 }
 

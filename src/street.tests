@@ -44,3 +44,25 @@ test "the right street isn't a win until you're home" {
   expect lots(game, present).map(lot => lot.sign()) == goal
   expect not is_won(game)
 }
+
+test "a closed shop is an empty lot, and not the shop that's wanted" {
+  closed = Sign { family: :beau, trade: :smithy }
+  wants_closed_shop = each(false, true)
+  var game = Game(Puzzle {
+    first: 18,
+    last: 21,
+    passengers: [:spike],
+    shopkeepers: [:beau],
+    goal: [
+      if wants_closed_shop { closed } else { none },
+      Sign { family: :beau, trade: :ironmonger },
+      Sign { family: :spike, trade: :ironmonger },
+    ],
+  })
+
+  doze(edit game, :inbound, :beau, 3)
+  doze(edit game, :outbound, :spike)
+  expect lots(game, present)[0] == :back_soon(keeper(:beau, 3, 21))
+  expect keeper(:beau, 3, 21).sign() == closed
+  expect is_won(game) == not wants_closed_shop
+}

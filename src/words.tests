@@ -85,3 +85,24 @@ test "after a nap too many, the advice is just to take it back" {
   expect hint(played, advice, 12)
     == "There's no way to finish from here within 12 naps. Take back in:colin.\n{nothing_to_do}"
 }
+
+test "the list of what's wanted is all ticked exactly when being home would win" (
+  puzzle: u8,
+  choices: List<u8>,
+) {
+  game = wander(puzzle, choices).game
+  lots = street.lots(game, present)
+  lines = checklist(game).lines().map(line => line.words().list().join(" "))
+  for at in 0..max(lots.size, game.puzzle.goal.size) {
+    found = street.sign_at(lots, at)
+    wanted = street.wanted_at(game.puzzle.goal, at)
+    if found != wanted {
+      expect lines.has("No. {at + 1} {names.wanted(wanted)} no, {names.wanted(found)}")
+    } else if wanted is some(sign) {
+      expect lines.has("No. {at + 1} {names.shop(sign)} yes")
+    }
+  }
+
+  expect street.is_won(game)
+    == (game.here == present and lines[1..].all(line => line.ends_with(" yes")))
+}
