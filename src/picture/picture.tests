@@ -1,7 +1,9 @@
 import /src/book
-import /src/cast { Family, Person, Trade }
+import /src/cast { Family, Person, Sign, Trade }
+import /src/helpers { wander }
 import /src/notation
 import /src/solver
+import ./reading { Kind, Mark }
 
 // Each piece of text that follows an `opening`, up to the next `closing`.
 fn between(svg: Str, opening: Str, closing: Str) -> List<Text> {
@@ -96,4 +98,113 @@ test "after each puzzle's solution, every century's signs are the ones that the 
 
     expect signs_in(svg, century).filter(title => not title.starts_with("once ")) == expected
   }
+
+  expect_true_to_the_rules(played)
+}
+
+// What's written on the house with this door, between two heights.
+fn writing_at(door: Mark, marks: [Mark], top: F64, height: Int) -> List<(Kind, Text)> {
+  marks
+    .filter(
+      mark => mark.kind != :print
+        and door.x <= mark.x < door.x + F64(shopfront.width)
+        and top <= mark.y < top + F64(height)
+    )
+    .map(mark => (mark.kind, mark.words))
+}
+
+fn lettering(kind: Kind, sign: Sign) -> List<(Kind, Text)> {
+  [(kind, sign.family.kind.upper_ascii()), (kind, sign.trade.label.upper_ascii())]
+}
+
+fn expect_house(written: [(Kind, Text)], lot: Lot, before: Sign?) {
+  var expected: List<(Kind, Text)> = match lot {
+    :open(keeper) => [(Kind.title, names.shop(keeper.sign()))] + lettering(:lit, keeper.sign())
+    :back_soon(keeper) => [(Kind.title, copy "closed")]
+      + lettering(:unlit, keeper.sign())
+      + [(:lit, "BACK IN 5 MINUTES")]
+    :to_let => [(:unlit, "TO LET"), (:unlit, written[1].1)]  // Any boast will do.
+  }
+
+  if before is some(sign) and before != lot.sign() {
+    expected += [(:title, "once {names.shop(sign)}"), (:unlit, names.shop(sign).upper_ascii())]
+  }
+
+  expect written == expected
+}
+
+fn expect_goal(written: [(Kind, Text)], wanted: Sign?, found: Sign?) {
+  if written.is_empty() {
+    expect wanted is none and found is none
+    return
+  }
+
+  expect written[0]
+    == (:desc, "{names.wanted(wanted)}: {if wanted == found { "yes" } else { "no" }}")
+  expect written[1..]
+    == if wanted is some(sign) {
+      lettering(:unlit, sign)
+    } else {
+      [(:unlit, "NOTHING"), (:unlit, "OPEN")]
+    }
+}
+
+// Finds each century by the sign at its stop and each house by the number on its door, and compares
+// what's drawn there with the rules.
+fn expect_true_to_the_rules(played: Session) {
+  svg = draw(played)
+  marks = reading.marks_in(svg)
+  (width, height) = reading.extent(svg)
+  puzzle = played.game.puzzle
+  var bottom = 0.0
+  for century in puzzle.first..=puzzle.last {
+    [stop] = marks.filter(mark => mark.words == names.ordinal(century).upper_ascii())
+      else panic("each century has one stop")
+    doors = marks.filter(
+      mark => mark.kind == :print
+        and mark.words.to_int() is not none
+        and mark.y <= stop.y < mark.y + F64(panel_height)
+    )
+    lots = street.lots(played.game, century)
+    untouched = street.lots(played.start(), century)
+    expect doors.size >= max(lots.size, max(untouched.size, puzzle.goal.size))
+
+    top = doors[0].y
+    expect top >= bottom
+    bottom = top + F64(panel_height)
+
+    var right = stop.x
+    for at, door in doors {
+      expect door.words == "{at + 1}" and door.x >= right and door.y == top
+      right = door.x + F64(shopfront.width)
+
+      lot = if at < lots.size { lots[at] } else { :to_let }
+      expect_house(
+        writing_at(door, marks, top, shopfront.ground),
+        lot,
+        street.sign_at(untouched, at),
+      )
+      if century == present {
+        written = writing_at(door, marks, bottom, banners.goal_height)
+        expect_goal(written, street.wanted_at(puzzle.goal, at), lot.sign())
+      }
+    }
+
+    if century == present { bottom += F64(banners.goal_height) }
+    expect right <= width and bottom <= height
+  }
+}
+
+test "after any naps, each sign is drawn at its own house number" (puzzle: u8, choices: List<u8>) {
+  expect_true_to_the_rules(wander(puzzle, choices))
+}
+
+test "a street that outgrows the usual five houses is drawn to its end" {
+  naps = """
+    in:colin out:quill6 in:dot in:beau in:pip in:giles out:odo out:pip3 out:beau4 in:dot2 in:grace
+    out:giles4 out:grace4 in:giles5 out:odo3 out:giles7 out:colin3 in:grace7 in:odo5 out:pip5
+    """
+  played = Session(8, naps.words().map(word => copy word))
+  expect street.lots(played.game, 22).size > 7
+  expect_true_to_the_rules(played)
 }
