@@ -106,3 +106,18 @@ test "the list of what's wanted is all ticked exactly when being home would win"
   expect street.is_won(game)
     == (game.here == present and lines[1..].all(line => line.ends_with(" yes")))
 }
+
+test "a win in more naps than par is still a win" {
+  naps = """
+    in:priya in:pip3 in:quill in:odo out:astrid out:quill4 in:pip7 out:odo5 out:pip8 out:quill5
+    in:vega out:odo9
+    """
+  expect position(Session(9, naps.words().map(word => copy word)))
+    .ends_with("You're home, and the street is just right, in 12 naps. Par is 10.\n")
+}
+
+test "history numbers the closed and empty lots along with the open ones" {
+  told = position(Session(5, ["in:colin", "out:quill6", "out:colin3", "in:bolt"]))
+  expect told.contains("[1 back in 5 minutes] [2 commuter launderette]\n  20th")
+  expect told.contains("[1 to let] [2 commuter bathhouse]\n  21st")
+}

@@ -2,6 +2,7 @@ import /src/book
 import /src/cast { Family, Person, Sign, Trade }
 import /src/helpers { wander }
 import /src/notation
+import /src/rules { Game }
 import /src/solver
 import ./reading { Kind, Mark }
 
@@ -149,6 +150,16 @@ fn expect_goal(written: [(Kind, Text)], wanted: Sign?, found: Sign?) {
     }
 }
 
+// Each passenger is named, with a z for each century of sleep. The player has two, and sits first.
+fn expect_tram(marks: [Mark], game: Game, century: Century) {
+  var expected: List<Text> = if century == game.here { ["Z", "Z", "YOU"] } else { [] }
+  for person in game.passengers(century) {
+    expected += List.filled(person.cloth().softness, copy "Z") + [names.person(person)]
+  }
+
+  expect marks.map(mark => mark.words) == expected
+}
+
 // Finds each century by the sign at its stop and each house by the number on its door, and compares
 // what's drawn there with the rules.
 fn expect_true_to_the_rules(played: Session) {
@@ -172,6 +183,9 @@ fn expect_true_to_the_rules(played: Session) {
     top = doors[0].y
     expect top >= bottom
     bottom = top + F64(panel_height)
+
+    on_road = marks.filter(mark => top + F64(shopfront.ground) <= mark.y < bottom)
+    expect_tram(on_road, played.game, century)
 
     var right = stop.x
     for at, door in doors {

@@ -21,6 +21,7 @@ fn shift(tag: Str) -> (F64, F64) {
 
 pub fn marks_in(svg: Str) -> List<Mark> {
   var marks = List<Mark>(), origins: List<(F64, F64)> = [(0.0, 0.0)], is_core = false
+  var last_letter = 0.0
   for piece in svg.split('<') {
     (tag, some(content)) = piece.cut('>') else continue
     if tag.starts_with("/") {
@@ -36,6 +37,9 @@ pub fn marks_in(svg: Str) -> List<Mark> {
         word.kind = :lit
       } else {
         code = tag.trim_prefix("use href='#letter").cut('\'').0.to_int() else panic("no letter")
+        across = number(attribute(tag, "x"))
+        expect word.words.is_empty() or across > last_letter + 6.0  // A letter is 6 wide.
+        last_letter = across
         word = Mark { ..word, words: "{word.words}{Char(u8(code))}", x, y }
       }
     } else if tag.starts_with("g ") {
