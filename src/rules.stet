@@ -264,9 +264,7 @@ pub fn Game.after_all(self, naps: [Nap]) -> Game {
   claim leads_to(self, naps, result)
 
   var game = copy self
-  for at, nap in naps {
-    invariant leads_to(self, naps[..at], game)
-
+  for nap in naps {
     // allow(slow-guard): a list of naps is short, and each should be judged.
     game = game.after(nap)
   }

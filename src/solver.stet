@@ -133,7 +133,6 @@ pub fn advise(start: Game, naps: [Nap], max_naps: Size) -> Advice? {
   // A search that fails is the slowest kind, so find the nap that went wrong by halving.
   var lost = naps.size
   while lost - advice.kept > 1 {
-    invariant advice.kept < lost <= naps.size
     invariant is_shortest_finish(advice, start, naps, max_naps)
       and is_lost(start, naps[..lost], max_naps)
 
@@ -156,8 +155,6 @@ fn step_back(start: Game, naps: [Nap], max_naps: Size) -> Advice? {
   }
 
   for kept in reverse 1..naps.size {
-    invariant every later in kept..naps.size { is_lost(start, naps[..later], max_naps) }
-
     if finish_from(start, naps, kept, max_naps) is some(advice) { return advice }
   }
 

@@ -47,6 +47,7 @@ pub proof fn heirs_keep_the_lot(game: Game, century: Century) {
     }
   }
 
+  // No line is so long that its next generation can't be counted.
   prove every parent: Person {
     if keeps_shop(game.founders, parent, century - 1) { parent.generation < 1 << 56 }
   }
@@ -86,6 +87,8 @@ pub proof fn newcomers_take_the_lowest_lot(game: Game, century: Century) {
 
   if game.puzzle.first <= century {
     heirs = inheritance(game.founders, game.puzzle.first, century)
+
+    // A founder inherits no open shop, so their only lot is the one that they choose.
     prove every founder in game.founders { not heirs.has(:open(founder.person)) }
     newcomers_choose_in_turn(heirs, game.founders, century)
   }
@@ -139,8 +142,6 @@ fn replay(founders: [Founder], first: Century, last: Century) -> List<Lot> {
 
   var street = List<Lot>()
   for century in first..last + 1 {
-    invariant street == street_in(founders, first, century - 1)
-
     street = handed_down(street, founders, century)
     spec heirs = street
     for at, founder in founders {

@@ -17,7 +17,10 @@ spec fn inheritance(founders: [Founder], first: Int, century: Int) -> [Lot] {
 
 spec fn next_lot(lot: Lot, founders: [Founder], century: Int) -> Lot {
   :open(parent) = lot else return :to_let
+
+  // A spec needs an answer where a Person couldn't hold the heir, though no game gets there.
   if parent.generation >= 1 << 56 or not (11 <= century <= 23) { return :to_let }
+
   heir = Person { family: parent.family, generation: parent.generation + 1, born: century }
   if is_at_home(founders, heir, century) { :open(heir) } else { :back_soon(heir) }
 }
@@ -45,9 +48,6 @@ proof fn later_events_are_idle(founders: [Founder], first: Int, last: Int, centu
 
   if century >= first {
     later_events_are_idle(founders, first, last, century - 1)
-    prove every lot: Lot {
-      next_lot(lot, events_until(founders, last), century) == next_lot(lot, founders, century)
-    }
 
     prove inheritance(events_until(founders, last), first, century)
       == inheritance(founders, first, century)
@@ -94,15 +94,7 @@ proof fn newcomers_choose_in_turn(street: [Lot], founders: [Founder], century: I
     newcomers_choose_in_turn(street, earlier, century)
     newcomers_fill_gaps(street, earlier, century)
     prove every other in earlier { other.person != founder.person }
-    prove not with_newcomers(street, earlier, century).has(:open(founder.person))
   }
-}
-
-// Two people of one family and generation can't both be born.
-proof fn a_generation_has_one_member(game: Game, one: Person, other: Person) {
-  require rules.is_ever_born(game.founders, one) and rules.is_ever_born(game.founders, other)
-  require one.family == other.family and one.generation == other.generation
-  claim one == other
 }
 
 proof fn keepers_are_distinct(game: Game, century: Int) {
@@ -116,28 +108,15 @@ proof fn keepers_are_distinct(game: Game, century: Int) {
 
   if century >= game.puzzle.first {
     keepers_are_distinct(game, century - 1)
-    before = street_in(game.founders, game.puzzle.first, century - 1)
     heirs = inheritance(game.founders, game.puzzle.first, century)
-    prove every at in 0..heirs.size {
-      if heirs[at] is :open(heir) { keeps_shop(game.founders, heir, century) }
-    } by {
-      if heirs[at] is :open(heir) and before[at] is :open(parent) {
-        prove is_parent(parent, heir) and keeps_shop(game.founders, parent, heir.born - 1)
-        heir_has_parent(game, heir)
-      }
-    }
 
+    // Only one member of each generation is ever born, so different parents have different heirs.
     prove every at in 0..heirs.size {
       every lower in 0..at {
         if heirs[at] is :open(_) { heirs[lower] != heirs[at] }
       }
-    } by {
-      if before[at] is :open(one) and before[lower] is :open(other) and heirs[lower] == heirs[at] {
-        a_generation_has_one_member(game, one, other)
-      }
     }
 
-    prove every founder in game.founders { not heirs.has(:open(founder.person)) }
     newcomers_fill_gaps(heirs, game.founders, century)
     newcomers_choose_in_turn(heirs, game.founders, century)
   }

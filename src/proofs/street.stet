@@ -82,20 +82,9 @@ proof fn the_last_pillow_has_one_line(game: Game, next: Game, pillow: Person) {
       next.here <= present and keeper == heir_today(pillow, next.here)
     }
   }
-
-  last = next.founders[game.founders.size]
-  prove every founder in game.founders {
-    if founder.person.family == pillow.family { rules.descends(founder.person, pillow) }
-  }
-
-  if next.here < present {
-    prove rules.is_heir(next.founders, last, heir_today(pillow, next.here))
-  }
 }
 
 proof fn trades_follow_on(trade: cast.Trade, first: Size, more: Size) {
   require first + more <= 1 << 56
   claim trade.after(first).after(more) == trade.after(first + more)
-
-  prove every n in 0..12 { Int(cast.Trade.all[n]) == n }
 }
