@@ -11,7 +11,8 @@
 4. I've won only when I'm home and the street is exactly the one that was asked for.
 5. Every puzzle can be finished, under the rules that judge me.
 6. The solver's naps really finish the puzzle, and no fewer would.
-7. The picture shows every century's signs as the rules have them.
+7. The picture shows every century's signs as the rules have them, each at its own number.
+8. The shop that's forecast for a nap is the one that the nap then gives.
 
 ## Other rules
 - Home is the 21st century. Each puzzle's line covers some of the 11th to the 23rd, and "every century" means those.
@@ -22,5 +23,6 @@
 - A win needs each shop at its own number, and no other shop open. A closed shop counts as an empty lot.
 - You may go on napping after a win. Only the position after your last nap is judged.
 - A refused nap ends the command, and the picture isn't written.
-- When the solver says to take naps back, it has found no finish within its limit from just after the first of them. A longer finish may exist.
+- When the solver says to take naps back, it has found no finish within its limit from where you are, nor from just after the first of them. A longer finish may exist, and taking back fewer may be enough.
+- The solver gives up only if no position that you've been in has a finish within its limit.
 - A sign that the puzzle began with, and that your naps have changed, is drawn crossed out under the window.
