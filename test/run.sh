@@ -19,6 +19,12 @@ tangle='in:colin out:quill6 in:dot in:beau in:pip in:giles out:odo out:pip3 out:
 timeout 40 "$PROGRAM" hint 8 $tangle > told
 grep -q '^Try in:dot,' told
 
+# Hints come promptly when many families could still be moved, and when asked to look further.
+timeout 10 "$PROGRAM" hint 8 in:dot in:beau out:quill2 in:bess in:giles out:odo out:pip > told
+grep -q 'Take back in:beau out:quill2 ' told
+timeout 10 "$PROGRAM" hint 8 in:dot in:beau --within 20 > told
+grep -q 'Take back in:beau[.]' told
+
 # A very long game, which ends with nobody left to sleep on.
 "$PROGRAM" play 8 $tangle out:giles7 out:colin3 in:grace7 in:odo5 out:pip5 in:beau6 in:dot3 \
   out:bess out:beau7 in:giles8 out:bess2 out:odo6 in:quill7 out:dot6 in:grace8 out:quill8 \
