@@ -21,8 +21,8 @@ Nothing is saved between runs, so give all of your naps each time. `play` draws 
 every century of the puzzle's line, in street.svg or the file after `-o`. Open it in a browser.
 
 `hint` and `solve` look 12 naps ahead, or as many as `--within N` says, up to 255. If they find no
-finish, they say which naps to take back. That usually takes under a second, but took about ten
-from the most tangled position we've tried, and each extra nap of `--within` can multiply it.
+finish, they say which naps to take back. That takes under a second, or a few seconds at most
+with a high `--within`.
 
 The exit code is 1 for a nap that's refused or a search that finds nothing, 2 for a mistyped
 command, and 3 if output can't be written.
@@ -65,6 +65,8 @@ command, and 3 if output can't be written.
 - Every puzzle can be finished, in its par. The solver's naps for all nine are played through.
 - How a trade changes with each generation, and what heirs wear, which the proofs take as given.
   These, and the trams and streets too, are compared with a slow model that lives through history.
+- The solver's speed. It's timed at its highest limit, from each position on a way to win and each
+  wrong turn off one.
 - Reading naps, and the printed text. In generated games, each nap on offer is typed back in and
   compared with its forecast, and so are the hints and solutions for the first six puzzles.
 - The pictures. In generated games and after each solution, the SVG is read back by position: each

@@ -98,7 +98,7 @@ fn Game.is_born(self, person: Person) -> Bool {
 }
 
 // A family has one member in each generation, so its tree is a single line.
-fn is_ancestor(elder: Person, younger: Person) -> Bool {
+pub fn is_ancestor(elder: Person, younger: Person) -> Bool {
   elder.family == younger.family and elder.generation < younger.generation
 }
 
@@ -119,6 +119,8 @@ pub fn Game.passengers(self, century: Century) -> List<Person> {
   claim every person: Person {
     result.has(person) == (person.born == century and @is_aboard(person))
   }
+
+  claim result.all_distinct(person => person)
 
   var aboard = List<Person>()
   for family in @puzzle.passengers {
@@ -157,6 +159,7 @@ pub spec fn keeps_shop(founders: [Founder], person: Person, century: Int) -> Boo
 // Everyone who has a shop open in this century: its founders, and the heirs who are still there.
 pub fn Game.keepers(self, century: Century) -> List<Person> {
   claim every person: Person { result.has(person) == keeps_shop(@founders, person, century) }
+  claim result.all_distinct(person => person)
 
   newcomers = @founders.filter(founder => founder.settled == century).map(founder => founder.person)
   newcomers + @passengers(century).filter(person => person.generation > 0)

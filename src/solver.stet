@@ -1,8 +1,9 @@
-// Finds the fewest naps that finish a puzzle. It knows no rules of its own, and asks the game.
-part proofs/solver
+// Finds the fewest naps that finish a puzzle. The game judges each nap and each win, and every
+// shortcut here is proved to miss no finish.
+part proofs/solver, proofs/dead_ends
 
 import ./cast { Family, Person, Sign, longest_nap, present }
-import ./rules { Game, Nap }
+import ./rules { Founder, Game, Nap }
 import ./street
 
 // Whether the rules allow each of these naps in turn, and the game is then won.
@@ -17,8 +18,11 @@ pub spec fn can_win(game: Game, max_naps: Int) -> Bool {
   any route: List<Nap> { wins(game, route) and route.size <= max_naps }
 }
 
-// Returns a shortest way to win, or none if there's none of at most `max_naps`. A lost position can
-// have a vast number of continuations, so the caller says how far to look.
+// Up to about this many naps, a search costs little beside the next longer one. This only affects
+// speed.
+const short_search = 12
+
+// Returns a shortest way to win, or none if there's none of at most `max_naps`.
 pub fn fewest_naps(game: Game, max_naps: Size) -> List<Nap>? {
   claim if result is some(route) { wins(game, route) and route.size <= max_naps }
   claim every other: List<Nap> {
@@ -29,6 +33,11 @@ pub fn fewest_naps(game: Game, max_naps: Size) -> List<Nap>? {
 
   for nap_count in 0..=max_naps {
     if search(game, nap_count) is some(route) { return route }
+
+    // Longer searches all cost much the same, so make sure that one of them will succeed.
+    if nap_count == short_search and nap_count < max_naps and search(game, max_naps) is none {
+      return none
+    }
   }
 
   none
@@ -45,15 +54,7 @@ fn search(game: Game, max_naps: Size) -> List<Nap>? {
   // Even the softest shoulders couldn't get you home in time.
   if (game.here - present).abs() > longest_nap * max_naps { return none }
 
-  if wrong_families(game) > max_naps {
-    prove every other: List<Nap> {
-      if wins(game, other) { other.size > max_naps }
-    } by {
-      each_wrong_family_takes_a_nap(game, other)
-    }
-
-    return none
-  }
+  if (try naps_needed(game)) > max_naps { return none }
 
   if street.is_won(game) { return some([]) }
   if max_naps == 0 { return none }
@@ -73,20 +74,76 @@ fn search(game: Game, max_naps: Size) -> List<Nap>? {
   none
 }
 
-// How many families have a shop today that isn't wanted, or lack one that is. A nap only changes
-// the pillow's own family, so each of them will take one.
-fn wrong_families(game: Game) -> Size {
-  claim result == Family.all.count(family => needs_nap(game, family))
-
-  lit = game.keepers(present).map(keeper => keeper.sign())
-  prove every sign: Sign { lit.has(sign) == is_lit(game, sign) }
-  prove every family: Family {
-    is_wrong(family, lit, game.puzzle.goal) == needs_nap(game, family)
+// A number of naps that no finish can beat, or none if the position is plainly a dead end.
+fn naps_needed(game: Game) -> Size? {
+  claim every route: List<Nap> {
+    if wins(game, route) { result is some(needed) and needed <= route.size }
   }
 
-  Family.all.count(family => is_wrong(family, lit, game.puzzle.goal))
+  goal = game.puzzle.goal
+  keepers = game.keepers(present)
+
+  // A pillow who closes a shop today opens another, unless you both wake in the future. And then
+  // one more will open when you come back.
+  if keepers.size + Int(game.here > present) > goal.size {
+    prove every route: List<Nap> { not wins(game, route) } by {
+      if wins(game, route) { shops_never_get_fewer(game, route, keepers) }
+    }
+
+    return none
+  }
+
+  // An unwanted shop is there for good.
+  if keepers.first_where(each => is_pinned(game, each) and not goal.has(each.sign()))
+      is some(keeper) {
+    prove every route: List<Nap> { not wins(game, route) } by {
+      if wins(game, route) { pinned_shops_stay(game, route, keeper) }
+    }
+
+    return none
+  }
+
+  lit = keepers.map(keeper => keeper.sign())
+  prove every sign: Sign { lit.has(sign) == is_lit(game, sign) }
+  prove every family: Family { is_wrong(family, lit, goal) == needs_nap(game, family) }
+
+  // A family needs another nap, and has nobody left to sleep on.
+  if game.founders.first_where(
+    each => is_last_of_line(game, each) and is_wrong(each.person.family, lit, goal)
+  ) is some(founder) {
+    prove every route: List<Nap> { not wins(game, route) } by {
+      if wins(game, route) { ended_lines_stay(game, route, founder) }
+    }
+
+    return none
+  }
+
+  // A nap only changes the pillow's own family, so each that's wrong will take one.
+  prove every route: List<Nap> {
+    if wins(game, route) {
+      Family.all.count(family => needs_nap(game, family)) <= route.size
+    }
+  } by {
+    each_wrong_family_takes_a_nap(game, route)
+  }
+
+  Family.all.count(family => is_wrong(family, lit, goal))
 }
 
+// Whether this person or a descendant has been moved, so that they can't be moved or erased.
+fn is_pinned(game: Game, person: Person) -> Bool {
+  game.founders.any(
+    founder => founder.person == person or rules.is_ancestor(person, founder.person)
+  )
+}
+
+// Whether this is the family's youngest founder, and settled too late to have an heir on the line.
+fn is_last_of_line(game: Game, founder: Founder) -> Bool {
+  founder.settled >= game.puzzle.last
+    and not game.founders.any(other => rules.is_ancestor(founder.person, other.person))
+}
+
+// Whether the family has a shop today that isn't wanted, or lacks one that is.
 fn is_wrong(family: Family, lit: [Sign], goal: [Sign?]) -> Bool {
   claim result == any sign: Sign { sign.family == family and lit.has(sign) != goal.has(sign) }
 

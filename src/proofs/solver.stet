@@ -21,12 +21,7 @@ proof fn a_win_has_the_wanted_signs(game: Game, sign: Sign) {
   if game.puzzle.goal.find(sign) is some(at) { prove street.sign_at(lots, at) == sign }
 }
 
-proof fn other_families_are_untouched(
-  game: Game,
-  next: Game,
-  moved: rules.Founder,
-  family: Family,
-) {
+proof fn other_families_are_untouched(game: Game, next: Game, moved: Founder, family: Family) {
   require next.founders == game.founders + [moved] and next.puzzle == game.puzzle
   require family != moved.person.family
   claim needs_nap(next, family) == needs_nap(game, family)
@@ -43,7 +38,7 @@ proof fn each_wrong_family_takes_a_nap(game: Game, route: [Nap]) {
     }
   } else {
     next = game.after(route[0])
-    moved = rules.Founder { person: route[0].pillow, settled: next.here }
+    moved = Founder { person: route[0].pillow, settled: next.here }
     each_wrong_family_takes_a_nap(next, route[1..])
     prove every family: Family {
       if family != moved.person.family { needs_nap(next, family) == needs_nap(game, family) }

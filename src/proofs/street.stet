@@ -64,12 +64,12 @@ proof fn inheritance_follows_birth(game: Game, events: [Founder], last: Int, cen
 }
 
 // Who has a founder's shop today, if none of the line is carried off.
-fn heir_today(founder: Person, settled: Century) -> Person {
+pub fn heir_today(founder: Person, settled: Century) -> Person {
   if settled >= present { return founder }
   Person { ..founder, generation: founder.generation + (present - settled), born: present }
 }
 
-proof fn the_last_pillow_has_one_line(game: Game, next: Game, pillow: Person) {
+pub proof fn the_last_pillow_has_one_line(game: Game, next: Game, pillow: Person) {
   require next.founders == game.founders + [Founder { person: pillow, settled: next.here }]
   claim heir_today(pillow, next.here) returns _
   claim if next.here <= present {

@@ -1,0 +1,121 @@
+// Why the search may give up on a position, however many naps it has left.
+part of solver
+
+spec fn keep_shops(game: Game, keepers: [Person]) -> Bool {
+  keepers.all_distinct(keeper => keeper)
+    and every keeper in keepers { rules.keeps_shop(game.founders, keeper, present) }
+}
+
+spec fn is_in_dynasty(elder: Person, person: Person) -> Bool {
+  person == elder or rules.descends(elder, person)
+}
+
+proof fn a_win_has_a_lot_for_each_keeper(game: Game, keepers: [Person]) {
+  require street.is_won(game) returns _ and street.is_won(game) and keep_shops(game, keepers)
+  claim keepers.size <= game.puzzle.goal.size
+
+  lots = street.lots(game, present)
+  prove every at, lot in lots {
+    if lot is :open(_) { at < game.puzzle.goal.size }
+  } by {
+    prove street.sign_at(lots, at) == street.wanted_at(game.puzzle.goal, at)
+  }
+
+  pigeonhole_in_range(keepers, keeper => lots.find(:open(keeper)) else 0, 0, game.puzzle.goal.size)
+}
+
+// A nap closes no shop today but that of the pillow or one heir of theirs, and none at all if it
+// begins in the future.
+proof fn a_nap_closes_one_shop(game: Game, nap: Nap, next: Game, keeper: Person) {
+  require game.refusal(nap) is none and rules.keeps_shop(game.founders, keeper, present)
+  require next.founders == game.founders + [Founder { person: nap.pillow, settled: next.here }]
+  claim if is_in_dynasty(nap.pillow, keeper) {
+    game.here <= present
+      and keeper.born == present
+      and keeper.generation == nap.pillow.generation + present - game.here
+      and not is_pinned(game, keeper)
+  } else {
+    rules.keeps_shop(next.founders, keeper, present)
+  }
+
+  no_heir_has_been_moved(game, nap)
+}
+
+proof fn no_heir_has_been_moved(game: Game, nap: Nap) {
+  require game.refusal(nap) is none
+  claim every founder in game.founders { not is_in_dynasty(nap.pillow, founder.person) }
+}
+
+proof fn shops_never_get_fewer(game: Game, route: [Nap], keepers: [Person]) {
+  require wins(game, route) and keep_shops(game, keepers)
+  claim keepers.size + Int(game.here > present) <= game.puzzle.goal.size
+  decreases route.size
+
+  if route.size == 0 {
+    a_win_has_a_lot_for_each_keeper(game, keepers)
+  } else {
+    pillow = route[0].pillow
+    next = game.after(route[0])
+    prove every keeper in keepers {
+      if is_in_dynasty(pillow, keeper) {
+        game.here <= present
+          and keeper.born == present
+          and keeper.generation == pillow.generation + present - game.here
+      } else {
+        rules.keeps_shop(next.founders, keeper, present)
+      }
+    } by {
+      a_nap_closes_one_shop(game, route[0], next, keeper)
+    }
+
+    closed = keepers.find_where(keeper => is_in_dynasty(pillow, keeper))
+    others = if closed is some(at) { keepers.without(at) } else { keepers }
+    if closed is some(at) { distinct_without(keepers, at, keeper => keeper) }
+    prove every keeper in others { not is_in_dynasty(pillow, keeper) }
+    prove keep_shops(next, others)
+
+    if next.here <= present {
+      street.the_last_pillow_has_one_line(game, next, pillow)
+      heir = street.heir_today(pillow, next.here)
+      distinct_push(others, heir, keeper => keeper)
+      shops_never_get_fewer(next, route[1..], others + [heir])
+    } else {
+      shops_never_get_fewer(next, route[1..], others)
+    }
+  }
+}
+
+proof fn pinned_shops_stay(game: Game, route: [Nap], keeper: Person) {
+  require wins(game, route)
+  require rules.keeps_shop(game.founders, keeper, present) and is_pinned(game, keeper)
+  claim game.puzzle.goal.has(keeper.sign())
+  decreases route.size
+
+  if route.size == 0 {
+    a_win_has_the_wanted_signs(game, keeper.sign())
+  } else {
+    next = game.after(route[0])
+    a_nap_closes_one_shop(game, route[0], next, keeper)
+    pinned_shops_stay(next, route[1..], keeper)
+  }
+}
+
+proof fn ended_lines_stay(game: Game, route: [Nap], founder: Founder) {
+  require wins(game, route)
+  require game.founders.has(founder) and is_last_of_line(game, founder)
+  claim not needs_nap(game, founder.person.family)
+  decreases route.size
+
+  if route.size == 0 {
+    prove every sign: Sign { is_lit(game, sign) == game.puzzle.goal.has(sign) } by {
+      a_win_has_the_wanted_signs(game, sign)
+    }
+  } else {
+    next = game.after(route[0])
+    moved = Founder { person: route[0].pillow, settled: next.here }
+    no_heir_has_been_moved(game, route[0])
+    prove moved.person.family != founder.person.family
+    other_families_are_untouched(game, next, moved, founder.person.family)
+    ended_lines_stay(next, route[1..], founder)
+  }
+}
