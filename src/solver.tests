@@ -1,5 +1,6 @@
 import ./book
 import ./cast { Sign }
+import ./notation
 import ./rules { Puzzle }
 
 fn new_game(take goal: List<Sign?>) -> Game {
@@ -108,4 +109,28 @@ test "advice agrees with trying everything, with limits on both sides of par" {
       expect distances[naps.size] is none and distances[kept + 1] is none
     }
   }
+}
+
+// The finish is 6 naps away at the start, 7 after the first nap, and 6 again after the second.
+test "advice keeps a detour that has come back within sight of the finish" {
+  start = Game(Puzzle {
+    first: 16,
+    last: 23,
+    passengers: [:bess, :dot, :priya, :vega, :bolt],
+    shopkeepers: [:grace, :spike],
+    goal: [
+      Sign { family: :spike, trade: :launderette },
+      Sign { family: :spike, trade: :tea_room },
+      Sign { family: :grace, trade: :music_hall },
+      Sign { family: :grace, trade: :barber },
+    ],
+  })
+
+  var naps = List<Nap>()
+  for word in ["in:dot", "out:grace2", "in:dot3"] {
+    naps.push(notation.read(word, start.after_all(naps).here) else panic("it's a nap"))
+  }
+
+  expect fewest_naps(start.after_all(naps[..1]), 6) is none
+  expect advise(start, naps, 6)?.kept == 2
 }
