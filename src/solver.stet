@@ -172,9 +172,9 @@ pub spec fn is_lost(start: Game, naps: [Nap], max_naps: Int) -> Bool {
 pub fn advise(start: Game, naps: [Nap], max_naps: Size) -> Advice? {
   claim if result is some(advice) { is_shortest_finish(advice, start, naps, max_naps) }
 
-  // Naps are taken back only if there's no finish in sight, either now or just after the first.
-  claim if result is some(advice) and advice.kept < naps.size {
-    is_lost(start, naps, max_naps) and is_lost(start, naps[..advice.kept + 1], max_naps)
+  // No more naps are taken back than have to be.
+  claim if result is some(advice) {
+    every kept in advice.kept + 1..=naps.size { is_lost(start, naps[..kept], max_naps) }
   }
 
   // There's advice unless no finish is in sight, however many naps are taken back.

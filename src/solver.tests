@@ -105,9 +105,7 @@ test "advice agrees with trying everything, with limits on both sides of par" {
     some(Advice { kept, route }) = advice else continue
     expect distances[kept] == route.size
     expect street.is_won(start.after_all(naps[..kept] + route))
-    if kept < naps.size {
-      expect distances[naps.size] is none and distances[kept + 1] is none
-    }
+    expect distances[kept + 1..].all(naps_left => naps_left is none)
   }
 }
 
