@@ -23,6 +23,6 @@
 - A win needs each shop at its own number, and no other shop open. A closed shop counts as an empty lot.
 - You may go on napping after a win. Only the position after your last nap is judged.
 - A refused nap ends the command, and the picture isn't written.
-- When the solver says to take naps back, it has found no finish within its limit from where you are, nor from just after the first of them. A longer finish may exist, and taking back fewer may be enough.
+- The solver takes back as few naps as it can to bring a finish within its limit. A longer finish may exist from where you are.
 - The solver gives up only if no position that you've been in has a finish within its limit.
 - A sign that the puzzle began with, and that your naps have changed, is drawn crossed out under the window.

@@ -48,9 +48,8 @@ command, and 3 if output can't be written.
   sign is forecast exactly when the nap ends after today, and then they have no shop today.
 - The solver's naps win under the rules that judge you, and no fewer would from the position where
   they start.
-- The solver takes naps back only if there's no finish within its limit from where you are, nor
-  from just after the first nap that it takes back. It gives up only if there's none from any
-  position that you've been in.
+- The solver takes back as few naps as it can to bring a finish within its limit. It gives up only
+  if there's none from any position that you've been in.
 - `play` saves no picture until all of its naps have been accepted.
 
 **Where the proofs stop:**
@@ -58,8 +57,6 @@ command, and 3 if output can't be written.
   proved.
 - They end at the answers of the rules and the solver. Passing them what you typed, and putting
   their answers in words and pictures, are only tested.
-- The solver may take back more naps than it has to. It finds the place by halving, which can skip
-  a later position whose finish is within the limit, if an earlier one's isn't.
 
 **Only tested:**
 - Every puzzle can be finished, in its par. The solver's naps for all nine are played through.

@@ -182,48 +182,10 @@ pub fn advise(start: Game, naps: [Nap], max_naps: Size) -> Advice? {
     every kept in 0..=naps.size { is_lost(start, naps[..kept], max_naps) }
   }
 
-  if finish_from(start, naps, naps.size, max_naps) is some(advice) { return advice }
-
-  // A low limit can put the finish out of sight from the start, but not from further on.
-  var advice = finish_from(start, naps, 0, max_naps) else return step_back(start, naps, max_naps)
-
-  // A search that fails is the slowest kind, so find the nap that went wrong by halving.
-  var lost = naps.size
-  while lost - advice.kept > 1 {
-    invariant is_shortest_finish(advice, start, naps, max_naps)
-      and is_lost(start, naps[..lost], max_naps)
-
-    middle = (advice.kept + lost) / 2
-    if finish_from(start, naps, middle, max_naps) is some(later) {
-      advice = later
-    } else {
-      lost = middle
-    }
-  }
-
-  advice
-}
-
-// Takes back one nap at a time, until the finish is in sight or only the start is left.
-fn step_back(start: Game, naps: [Nap], max_naps: Size) -> Advice? {
-  claim if result is some(advice) { is_shortest_finish(advice, start, naps, max_naps) }
-  claim every later in (result?.kept else 0) + 1..naps.size {
-    is_lost(start, naps[..later], max_naps)
-  }
-
-  for kept in reverse 1..naps.size {
-    if finish_from(start, naps, kept, max_naps) is some(advice) { return advice }
+  for kept in reverse 0..naps.size + 1 {
+    route = fewest_naps(start.after_all(naps[..kept]), max_naps) else continue
+    return Advice { kept, route }
   }
 
   none
-}
-
-fn finish_from(start: Game, naps: [Nap], kept: Size, max_naps: Size) -> Advice? {
-  claim if result is some(advice) {
-    advice.kept == kept and is_shortest_finish(advice, start, naps, max_naps)
-  }
-
-  claim if result is none { is_lost(start, naps[..kept], max_naps) }
-
-  Advice { kept, route: try fewest_naps(start.after_all(naps[..kept]), max_naps) }
 }
