@@ -13,6 +13,13 @@ for puzzle in $("$PROGRAM" list | cut -d. -f1); do
 done
 grep -q '<title>Viking launderette</title>' 9.svg
 
+# The picture can go down a pipe, to a viewer or a converter.
+mkfifo pipe
+timeout 10 cat pipe > piped.svg &
+"$PROGRAM" play 9 $naps -o pipe > told
+wait $!
+cmp piped.svg 9.svg
+
 # With every family scattered through history, this hint once took over two minutes.
 tangle='in:colin out:quill6 in:dot in:beau in:pip in:giles out:odo out:pip3 out:beau4 in:dot2
   in:grace out:giles4 out:grace4 in:giles5 out:odo3'
