@@ -40,8 +40,8 @@ fn advise(played: Session, search: Search) -> solver.Advice {
 
 fn run(command: Command) {
   // A refused nap leaves the last picture as it was.
-  claim before io.save(_, _, _) { Session.new returned _ }
-  claim never uses files except [io.save]
+  claim before io.save_or_print(_, _) { Session.new returned _ }
+  claim never uses files except [io.save_or_print]
 
   match command {
     :rules => io.write_stdout(words.how_to_play)
@@ -50,7 +50,7 @@ fn run(command: Command) {
     :play(puzzle, naps, drawing) => {
       played = Session(puzzle, naps)
       path: Path = if drawing.out is some(file) { file.path() } else { "street.svg" }
-      io.save(path, picture.draw(played), durable: false)
+      io.save_or_print(path, add => add(picture.draw(played)))
       io.write_stdout(words.position(played))
       Log.line("The picture is in {path}")
     }
