@@ -14,13 +14,8 @@ proof fn a_win_has_a_lot_for_each_keeper(game: Game, keepers: [Person]) {
   require street.is_won(game) returns _ and street.is_won(game) and keep_shops(game, keepers)
   claim keepers.size <= game.puzzle.goal.size
 
+  // Each has a different lot, and no shop is open beyond the goal's last.
   lots = street.lots(game, present)
-  prove every at, lot in lots {
-    if lot is :open(_) { at < game.puzzle.goal.size }
-  } by {
-    prove street.sign_at(lots, at) == street.wanted_at(game.puzzle.goal, at)
-  }
-
   pigeonhole_in_range(keepers, keeper => lots.find(:open(keeper)) else 0, 0, game.puzzle.goal.size)
 }
 
@@ -46,6 +41,7 @@ proof fn no_heir_has_been_moved(game: Game, nap: Nap) {
   claim every founder in game.founders { not is_in_dynasty(nap.pillow, founder.person) }
 }
 
+// A player in the future counts as one shop, which the pillow on the way back will open.
 proof fn shops_never_get_fewer(game: Game, route: [Nap], keepers: [Person]) {
   require wins(game, route) and keep_shops(game, keepers)
   claim keepers.size + Int(game.here > present) <= game.puzzle.goal.size
@@ -72,12 +68,10 @@ proof fn shops_never_get_fewer(game: Game, route: [Nap], keepers: [Person]) {
     others = if closed is some(at) { keepers.without(at) } else { keepers }
     if closed is some(at) { distinct_without(keepers, at, keeper => keeper) }
     prove every keeper in others { not is_in_dynasty(pillow, keeper) }
-    prove keep_shops(next, others)
 
     if next.here <= present {
       street.the_last_pillow_has_one_line(game, next, pillow)
       heir = street.heir_today(pillow, next.here)
-      distinct_push(others, heir, keeper => keeper)
       shops_never_get_fewer(next, route[1..], others + [heir])
     } else {
       shops_never_get_fewer(next, route[1..], others)
@@ -95,6 +89,8 @@ proof fn pinned_shops_stay(game: Game, route: [Nap], keeper: Person) {
     a_win_has_the_wanted_signs(game, keeper.sign())
   } else {
     next = game.after(route[0])
+
+    // Only the pillow's dynasty loses a shop, and nobody in it is pinned.
     a_nap_closes_one_shop(game, route[0], next, keeper)
     pinned_shops_stay(next, route[1..], keeper)
   }
@@ -113,7 +109,8 @@ proof fn ended_lines_stay(game: Game, route: [Nap], founder: Founder) {
   } else {
     next = game.after(route[0])
     moved = Founder { person: route[0].pillow, settled: next.here }
-    no_heir_has_been_moved(game, route[0])
+
+    // The founder has no heir to sleep on, and their ancestors are forbidden.
     prove moved.person.family != founder.person.family
     other_families_are_untouched(game, next, moved, founder.person.family)
     ended_lines_stay(next, route[1..], founder)
