@@ -3,6 +3,7 @@
 ## Open questions
 - **What does a nap do at the end of the line?** SPEC.md forbids a nap only when it erases someone, so a nap that would overshoot is allowed, and ends at the terminus. No tram leaves a terminus in that direction, so there is no such nap to take.
 - **Does "only later centuries" include the century of the change?** We take it that the pillow is missed at once where you boarded, and opens shop at once where you wake. Nothing before the earlier of those two centuries changes.
+- **Should `-o /dev/stdout` print the picture alone?** It prints the picture and then the position, which together aren't a valid SVG. The position could go to standard error, or be left out.
 
 ## Rules that must always hold
 1. I wake as many centuries away as the shoulder is soft, forward on an outbound tram and back on an inbound one, and my pillow comes too.

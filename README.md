@@ -31,7 +31,7 @@ command, and 3 if output can't be written.
 **Proved,** for any puzzle and any naps:
 - A game begins at home, with only the puzzle's shopkeepers settled.
 - On each tram are the puzzle's passengers and the heirs who are born in that century, except those
-  who have been carried off.
+  who have been carried off. Nobody is listed twice.
 - A nap goes as far as the shoulder is soft, in the tram's direction, or ends at the terminus. The
   pillow is left in the century where you wake.
 - A nap on a fellow passenger, on a tram that runs, is forbidden exactly when someone you've moved
