@@ -1,22 +1,27 @@
 # Notes
 
 ## Open questions
-- **What does a nap do at the end of the line?** SPEC.md forbids a nap only when it erases someone, so a nap that would overshoot is allowed, and ends at the terminus. No tram leaves a terminus in that direction, so there is no such nap to take.
-- **Does "only later centuries" include the century of the change?** We take it that the pillow is missed at once where you boarded, and opens shop at once where you wake. Nothing before the earlier of those two centuries changes.
-- **Should `-o /dev/stdout` print the picture alone?** It prints the picture and then the position, which together aren't a valid SVG. The position could go to standard error, or be left out.
+- **What's a printable character?** We count Unicode code points, so an accent that's typed separately counts as one more. We refuse control characters (tabs too), line separators, marks that change the direction of text, and code points that Unicode hasn't assigned.
+- **How large may a puzzle file be?** The ticket gives no limit, but no file may crash the game, and an endless one would use up memory. So a file of over 64 MiB counts as one that can't be read.
 
 ## Rules that must always hold
 1. I wake as many centuries away as the shoulder is soft, forward on an outbound tram and back on an inbound one, and my pillow comes too.
 2. A nap never changes a century before both the one I left and the one I woke in.
 3. A nap is forbidden exactly when it would erase someone I've already moved. So nobody I've moved is ever erased.
 4. I've won only when I'm home and the street is exactly the one that was asked for.
-5. Every puzzle can be finished, under the rules that judge me.
+5. Every puzzle that the game has, accepts or invents can be finished back home in its par, under the rules that judge me, and no fewer naps would do.
 6. The solver's naps really finish the puzzle, and no fewer would.
 7. The picture shows every century's signs as the rules have them, each at its own number.
 8. The shop that's forecast for a nap is the one that the nap then gives.
+9. A book puzzle that's written out as a file has the same trams, streets, refusals and advice.
+10. No file, however odd, crashes the game or spoils the picture.
+11. A draft is never won.
+12. An invented puzzle has exactly the par that I asked for, and can't be finished in par without a nap on an heir. The same seed and par give the same file.
 
 ## Other rules
 - Home is the 21st century. Each puzzle's line covers some of the 11th to the 23rd, and "every century" means those.
+- A nap that would overshoot the line ends at the terminus. No tram leaves a terminus in that direction.
+- A change begins in the nap's earlier century: the pillow is missed at once where you boarded, and opens shop at once where you wake.
 - A founder never rides the tram again. Only first members who are still aboard, and heirs, can be slept on.
 - Some puzzles begin with a shopkeeper, whose heirs ride the tram like any pillow's.
 - A newcomer takes the lowest number that's to let in that century. A shopkeeper chooses first, and then pillows in the order of your naps. So an early arrival can move later shops along the street.
@@ -27,3 +32,12 @@
 - The solver takes back as few naps as it can to bring a finish within its limit. A longer finish may exist from where you are.
 - The solver gives up only if no position that you've been in has a finish within its limit.
 - A sign that the puzzle began with, and that your naps have changed, is drawn crossed out under the window.
+- `-o /dev/stdout` prints the picture and then the position.
+- An integer always means the book, however large or negative. A file named 7 is `./7`.
+- A puzzle is judged before any nap is read: first its file's rules, then whether it's a draft, already won or has no finish.
+- A puzzle file is UTF-8, and may have a byte-order mark and CR LF line ends. Other bytes break the rules (exit code 2), except in a comment. A `#` later in a line is just text.
+- Only one fault in a file is reported. Someone who is named twice, even once as a passenger and once as a shopkeeper, is reported at the later place. Someone whose century is off the line is reported where they're named.
+- `wanted` may ask for a shop of someone who isn't in the puzzle. That breaks no rule of the file, but there's no way to finish.
+- A title is drawn in neon capitals if the neon alphabet has all of its characters, and otherwise in plain lettering.
+- `play` won't save the picture over the puzzle's own file, and exits with 2.
+- At each par, seeds 1 to 100 invent at least 80 different wanted streets.
