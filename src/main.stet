@@ -15,6 +15,7 @@ type Command =
   | rules                                         // explain the game
   | list                                          // list the puzzles
   | trades                                        // show how family businesses change
+  | cast                                          // list the people who can be in a puzzle
   | play(puzzle: Int, naps: List<Text>, Drawing)  // take these naps, and draw what came of them
   | hint(puzzle: Int, naps: List<Text>, Search)   // suggest the next nap
   | solve(puzzle: Int, naps: List<Text>, Search)  // finish in the fewest naps
@@ -47,6 +48,7 @@ fn run(command: Command) {
     :rules => io.write_stdout(words.how_to_play)
     :list => io.write_stdout(words.contents())
     :trades => io.write_stdout(words.trade_guide())
+    :cast => io.write_stdout(words.cast_list())
     :play(puzzle, naps, drawing) => {
       played = Session(puzzle, naps)
       path: Path = if drawing.out is some(file) { file.path() } else { "street.svg" }

@@ -10,6 +10,17 @@ test "trades lists what each business becomes" with scenarios {
   })
 }
 
+test "cast gives each person's name, kind, century, softness and first trade" with scenarios {
+  with_tool(() => {
+    lines = run_command("cast").stdout.lines()
+    expect lines.size == 16
+    expect lines[0] == "Name    Kind           Century  Softness  First trade"
+    expect lines[1] == "Astrid  Viking         11th     4         music hall"
+    expect lines[4] == "Quill   plague doctor  14th     2         dentist"
+    expect lines[15] == "Bolt    robot          23rd     1         bathhouse"
+  })
+}
+
 test "list has a line for each puzzle" with scenarios {
   with_tool(() => {
     listed = run_command("list").stdout

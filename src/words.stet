@@ -1,6 +1,7 @@
 // Everything that the game says to the player.
+import unicode
 import ./book
-import ./cast { Century, Person, Sign, Trade, present }
+import ./cast { Century, Family, Person, Sign, Trade, present }
 import ./names { ordinal }
 import ./notation
 import ./rules { Direction, Game, Nap, Refusal }
@@ -45,6 +46,21 @@ pub fn trade_guide() -> Text {
   }
 
   guide
+}
+
+pub fn cast_list() -> Text {
+  var rows: List<List<Text>> = [["Name", "Kind", "Century", "Softness", "First trade"]]
+  for family in Family.all {
+    rows.push([
+      family.first_name,
+      family.kind,
+      ordinal(family.century),
+      "{family.cloth.softness}",
+      family.trade.label,
+    ])
+  }
+
+  unicode.format_table(rows, [])
 }
 
 // The whole position: what has happened, history as it now stands, and what can be done next.
