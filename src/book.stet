@@ -2,8 +2,8 @@
 import ./cast { Family, Sign, Trade }
 import ./rules { Puzzle }
 
-// `par` is the fewest naps that finish the puzzle.
-pub data Page { title: Text, story: Text, par: Size, puzzle: Puzzle }
+// `par` is the fewest naps that finish the puzzle. A draft has none.
+pub data Page { title: Text, story: Text?, par: Size?, puzzle: Puzzle }
 
 fn shop(family: Family, trade: Trade) -> Sign? { Sign { family, trade } }
 

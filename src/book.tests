@@ -6,8 +6,9 @@ import ./street
 test "every puzzle can be finished at home, in par and no fewer" {
   page = pages[each(0..pages.size)]
   var game = Game(page.puzzle)
-  route = solver.fewest_naps(game, page.par) else panic("{page.title} can't be finished in par")
-  expect route.size == page.par
+  par = page.par else panic("{page.title} is a draft")
+  route = solver.fewest_naps(game, par) else panic("{page.title} can't be finished in par")
+  expect route.size == par
 
   for nap in route { game.nap(nap) }
   expect game.here == present
@@ -16,4 +17,4 @@ test "every puzzle can be finished at home, in par and no fewer" {
   expect street.is_won(game)
 }
 
-expect pages.map(page => page.par).is_sorted()
+expect pages.filter_map(page => page.par).is_sorted()

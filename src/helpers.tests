@@ -1,11 +1,19 @@
 // Games for tests to look at.
 import ./book
 import ./notation
+import ./rules { Puzzle }
 import ./session { Session }
 
 // The same session, with these naps typed after its own.
 pub fn nap_on(played: Session, words: [Text]) -> Session {
-  Session(played.number, played.naps.map(notation.write) + words)
+  Session.of_page(played.page, played.naps.map(notation.write) + words, played.number)
+}
+
+pub const draft = book.Page {
+  title: "Trying Things Out",
+  story: none,
+  par: none,
+  puzzle: Puzzle { first: 19, last: 21, passengers: [:priya, :mabel, :colin] },
 }
 
 // Takes one of the allowed naps for each choice, in one of the book's puzzles.

@@ -15,6 +15,9 @@ pub data Puzzle {
       every j in 0..i { shopkeepers[i] != shopkeepers[j] }
     })
 
+// A draft is for trying out a cast. It asks for no street, not even an empty one.
+pub fn Puzzle.is_draft(self) -> Bool { @goal.is_empty() }
+
 pub type Direction = inbound | outbound
 pub data Nap { pillow: Person, direction: Direction }
 pub type Refusal = not_aboard | no_tram | erases(Person)

@@ -4,7 +4,7 @@ import ./notation
 import ./rules { Game, Nap, Refusal, leads_to }
 
 pub type Session {
-  pub readonly number: Int,
+  pub readonly number: Int?,  // This is none for a puzzle that isn't in the book.
   pub readonly page: book.Page,
   pub readonly naps: List<Nap>,
   pub readonly game: Game,
@@ -25,7 +25,12 @@ pub fn Session.new(number: Int, words: [Text]) -> Session {
 
   if not (1 <= number <= book.pages.size) { fail Mistake.no_such_puzzle(number) }
 
-  page = book.pages[number - 1]
+  Session.of_page(book.pages[number - 1], words, number)
+}
+
+pub fn Session.of_page(page: book.Page, words: [Text], number: Int? = none) -> Session {
+  claim if succeeds { result.page == page and result.naps.size == words.size }
+
   var game = Game(page.puzzle), naps = List<Nap>()
   for index, word in words {
     invariant naps.size == index and leads_to(Game(page.puzzle), naps, game)

@@ -12,7 +12,7 @@ fn new_game(take goal: List<Sign?>) -> Game {
   })
 }
 
-test "a game that's won needs no naps" { expect fewest_naps(new_game([]), 5) == some([]) }
+test "a game that's won needs no naps" { expect fewest_naps(new_game([none]), 5) == some([]) }
 
 test "finds the way there and back, if it's allowed enough naps" {
   game =
@@ -37,6 +37,7 @@ test "agrees with a breadth-first walk on every street that's near" {
     for game in games.filter(game => game.here == present) {
       var goal = street.lots(game, present).map(lot => lot.sign())
       while goal.size > 0 and goal[goal.size - 1] is none { goal.truncate(goal.size - 1) }
+      if goal.is_empty() { goal.push(none) }  // With no goal at all, it would be a draft.
       if seen.has(goal) { continue }
       seen.add(goal)
 

@@ -242,13 +242,13 @@ pub fn wanted_at(goal: [Sign?], at: Size) -> Sign? {
 
 pub fn is_won(game: Game) -> Bool {
   claim result
-    == (game.here == present and every at: Size {
+    == (game.puzzle.goal.size > 0 and game.here == present and every at: Size {
       sign_at(lots(game, present), at) == wanted_at(game.puzzle.goal, at)
     })
 
   claim if result { lots(game, present) returns _ }
 
-  if game.here != present { return false }
+  if game.puzzle.is_draft() or game.here != present { return false }
 
   street = lots(game, present)
   for at in 0..max(street.size, game.puzzle.goal.size) {

@@ -66,3 +66,8 @@ test "a closed shop is an empty lot, and not the shop that's wanted" {
   expect keeper(:beau, 3, 21).sign() == closed
   expect is_won(game) == not wants_closed_shop
 }
+
+test "a draft isn't won even by an empty street, though a puzzle may ask for one" {
+  expect not is_won(Game(Puzzle { first: 21, last: 21, passengers: [:colin] }))
+  expect is_won(Game(Puzzle { first: 21, last: 21, passengers: [:colin], goal: [none] }))
+}

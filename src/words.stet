@@ -13,7 +13,8 @@ pub fn contents() -> Text {
   var lines = ""
   for index, page in book.pages {
     span = "{ordinal(page.puzzle.first)} to {ordinal(page.puzzle.last)} century"
-    lines.add("{index + 1}. {page.title.pad_end(27)}{span}, par {page.par}\n")
+    par = page.par else panic("the book has no drafts")
+    lines.add("{index + 1}. {page.title.pad_end(27)}{span}, par {par}\n")
   }
 
   lines
@@ -65,16 +66,22 @@ pub fn cast_list() -> Text {
 
 // The whole position: what has happened, history as it now stands, and what can be done next.
 pub fn position(played: Session) -> Text {
-  page = played.page
-  heading = "{played.number}. {page.title} (par {page.par})\n{page.story}\n"
   sections = [
-    heading,
+    heading(played),
     diary(played),
     history(played.game),
     checklist(played.game),
     prospects(played),
   ]
   sections.filter(section => not section.is_empty()).join("\n")
+}
+
+fn heading(played: Session) -> Text {
+  page = played.page
+  label = if played.number is some(number) { "{number}. " } else { "" }
+  target = if page.par is some(par) { " (par {par})" } else { "" }
+  blurb = if page.story is some(story) { "{story}\n" } else { "" }
+  "{label}{page.title}{target}\n{blurb}"
 }
 
 fn diary(played: Session) -> Text {
@@ -113,6 +120,8 @@ fn history(game: Game) -> Text {
 fn shoulder(person: Person) -> Text { "{names.person(person)} ({person.cloth().softness})" }
 
 fn checklist(game: Game) -> Text {
+  if game.puzzle.is_draft() { return "" }
+
   var lines = "Wanted in the {ordinal(present)} century, with you back home:\n"
   lots = street.lots(game, present)
   for at in 0..max(lots.size, game.puzzle.goal.size) {
@@ -130,11 +139,8 @@ fn checklist(game: Game) -> Text {
 fn prospects(played: Session) -> Text {
   game = played.game
   if street.is_won(game) {
-    score = if played.naps.size == played.page.par {
-      "That's par."
-    } else {
-      "Par is {played.page.par}."
-    }
+    par = played.page.par else panic("only a draft has no par, and a draft is never won")
+    score = if played.naps.size == par { "That's par." } else { "Par is {par}." }
 
     return "You're home, and the street is just right, in {played.naps.size.with_noun("nap", "naps")}. {score}\n"
   }

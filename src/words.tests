@@ -1,5 +1,5 @@
 // These read what's printed, do as it says, and look at what comes of it.
-import ./helpers { nap_on, wander }
+import ./helpers { draft, nap_on, wander }
 
 // What the last nap did, in a forecast's words, going by the street alone.
 fn outcome(played: Session) -> Text {
@@ -49,7 +49,7 @@ fn taken_back(played: Session, told: Str) -> Session {
   some(rest) = told.lines()[0].cut_text("Take back ").1 else return copy played
   undone: List<Text> = rest.trim_suffix(".").words().map(word => copy word)
   expect not undone.is_empty() and typed.last_items(undone.size) == undone
-  Session(played.number, typed[..typed.size - undone.size])
+  Session.of_page(played.page, typed[..typed.size - undone.size], played.number)
 }
 
 test "doing as a solution or a hint says finishes the puzzle" (
@@ -70,9 +70,9 @@ test "doing as a solution or a hint says finishes the puzzle" (
     return
   }
 
-  [.., heading, last] = solved.lines() else panic("a solution has two lines")
+  [.., count, last] = solved.lines() else panic("a solution has two lines")
   route: List<Text> = last.words().map(word => copy word)
-  expect heading == "Fewest naps: {route.size}"
+  expect count == "Fewest naps: {route.size}"
   expect street.is_won(nap_on(resumed, route).game)
 
   promise = "You can finish in {route.size.with_noun("nap", "naps")}, counting that one."
@@ -120,4 +120,11 @@ test "history numbers the closed and empty lots along with the open ones" {
   told = position(Session(5, ["in:colin", "out:quill6", "out:colin3", "in:bolt"]))
   expect told.contains("[1 back in 5 minutes] [2 commuter launderette]\n  20th")
   expect told.contains("[1 to let] [2 commuter bathhouse]\n  21st")
+}
+
+test "a draft has no par and no Wanted section, and being home doesn't win it" {
+  told = position(Session.of_page(draft, each([], ["in:colin", "out:mabel", "out:colin2"])))
+  expect told.starts_with("Trying Things Out\n\n")
+  expect not told.contains("Wanted") and not told.contains("just right")
+  expect told.contains("\n\nYou're in the 21st century.\n")
 }

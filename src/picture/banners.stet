@@ -13,15 +13,14 @@ pub const goal_height = 64
 pub fn title(played: Session, width: Int) -> Html {
   naps = played.naps.size.with_noun("nap", "naps")
   status = if street.is_won(played.game) { "home in {naps}" } else { "{naps} so far" }
+  target = if played.page.par is some(par) { "   par {par}" } else { "" }
   game_name =
     neon.text("Too Polite to Move", width / 2, 28, 48, Pen { colour: "#ff4fa3", width: 5.0 })
-  subtitle = neon.text(
-    "{played.page.title}   {status}   par {played.page.par}",
-    width / 2,
-    102,
-    18,
-    Pen { colour: "#2fe3ff", width: 2.4 },
-  )
+  subtitle = neon.text("{played.page.title}   {status}{target}", width / 2, 102, 18, Pen {
+    colour: "#2fe3ff",
+    width: 2.4,
+  })
+
   "<g filter='url(#glow)'><rect width='{width}' height='{title_height}' fill='none'/>{game_name}{subtitle}</g>"
 }
 

@@ -25,7 +25,7 @@ pub fn draw(played: Session) -> Text {
       "<svg id='century{century}' y='{top}' width='{width}' height='{panel_height}'>{panel(played, century, lot_count, width)}</svg>\n"
     )
     top += panel_height
-    if century == present {
+    if century == present and not puzzle.is_draft() {
       panels.push("<g transform='translate(0 {top})'>{goal(played, lot_count)}</g>\n")
       top += banners.goal_height
     }

@@ -1,6 +1,6 @@
 import /src/book
 import /src/cast { Family, Person, Sign, Trade }
-import /src/helpers { wander }
+import /src/helpers { draft, nap_on, wander }
 import /src/notation
 import /src/rules { Game }
 import /src/solver
@@ -87,7 +87,7 @@ test "the goal is ticked off, and a shop too many is marked" {
 test "after each puzzle's solution, every century's signs are the ones that the rules give" {
   number = each(1..=book.pages.size)
   unplayed = Session(number, [])
-  route = solver.fewest_naps(unplayed.game, unplayed.page.par) else panic("it has a solution")
+  route = solver.fewest_naps(unplayed.game, 12) else panic("it has a solution")
   played = Session(number, route.map(notation.write))
   svg = draw(played)
   for century in played.page.puzzle.first..=played.page.puzzle.last {
@@ -198,13 +198,13 @@ fn expect_true_to_the_rules(played: Session) {
         lot,
         street.sign_at(untouched, at),
       )
-      if century == present {
+      if century == present and not puzzle.is_draft() {
         written = writing_at(door, marks, bottom, banners.goal_height)
         expect_goal(written, street.wanted_at(puzzle.goal, at), lot.sign())
       }
     }
 
-    if century == present { bottom += F64(banners.goal_height) }
+    if century == present and not puzzle.is_draft() { bottom += F64(banners.goal_height) }
     expect right <= width and bottom <= height
   }
 }
@@ -220,5 +220,15 @@ test "a street that outgrows the usual five houses is drawn to its end" {
     """
   played = Session(8, naps.words().map(word => copy word))
   expect street.lots(played.game, 22).size > 7
+  expect_true_to_the_rules(played)
+}
+
+test "a draft's picture has no par, no goal and no win" {
+  unplayed = Session.of_page(draft, [])
+  expect draw(unplayed).contains("aria-label='Trying Things Out   0 naps so far'")
+
+  played = nap_on(unplayed, each([], ["in:colin", "out:mabel", "out:colin2"]))
+  svg = draw(played)
+  expect not svg.contains("wanted") and not svg.contains("<desc>") and not svg.contains("home in")
   expect_true_to_the_rules(played)
 }
