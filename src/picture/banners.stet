@@ -1,5 +1,6 @@
 // The puzzle's title, and the strip under the present that shows what's wanted there.
 import markup
+import unicode
 import /src/cast { Sign }
 import /src/names
 import /src/session { Session }
@@ -9,6 +10,8 @@ import ./shopfront
 
 pub const title_height = 150
 pub const goal_height = 64
+const subtitle_colour = "#2fe3ff"
+const column_width = 12  // Of plain lettering, in which a wide character takes two columns.
 
 pub fn title(played: Session, width: Int) -> Html {
   naps = played.naps.size.with_noun("nap", "naps")
@@ -16,12 +19,21 @@ pub fn title(played: Session, width: Int) -> Html {
   target = if played.page.par is some(par) { "   par {par}" } else { "" }
   game_name =
     neon.text("Too Polite to Move", width / 2, 28, 48, Pen { colour: "#ff4fa3", width: 5.0 })
-  subtitle = neon.text("{played.page.title}   {status}{target}", width / 2, 102, 18, Pen {
-    colour: "#2fe3ff",
-    width: 2.4,
-  })
+  line = "{played.page.title}   {status}{target}"
+  subtitle: Html = if neon.can_write(line) {
+    neon.text(line, width / 2, 102, 18, Pen { colour: subtitle_colour, width: 2.4 })
+  } else {
+    "{plain_text(played.page.title, width / 2, 112)}{plain_text("{status}{target}", width / 2, 138)}"
+  }
 
   "<g filter='url(#glow)'><rect width='{width}' height='{title_height}' fill='none'/>{game_name}{subtitle}</g>"
+}
+
+// One line in the viewer's own font, centred on `middle`. Its length is fixed, so that it fits
+// however wide that font's letters are.
+fn plain_text(words: Str, middle: Int, baseline: Int) -> Html {
+  length = max(unicode.display_width(words), 1) * column_width
+  "<text x='{middle}' y='{baseline}' font-family='monospace' font-size='20' fill='{subtitle_colour}' textLength='{length}' lengthAdjust='spacingAndGlyphs' xml:space='preserve'>{words}</text>"
 }
 
 pub fn goal_heading() -> Html { neon.text("wanted", 120, 22, 20, Pen { colour: "#ffe9b8" }) }

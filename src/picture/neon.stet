@@ -88,14 +88,17 @@ pub fn text_width(words: Str, height: Int) -> F64 {
   F64((words.size * letter_pitch - 3) * height) / 10.0
 }
 
+// Whether the alphabet has all of these characters.
+pub fn can_write(words: Str) -> Bool {
+  words.upper_ascii().char_list().all(letter => letters.any(((known, _)) => known == letter))
+}
+
 // Writes one line of capitals, centred on `middle`.
 pub fn text(words: Str, middle: Int, top: Int, height: Int, pen: Pen) -> Html {
+  if not can_write(words) { panic("the neon alphabet lacks a letter of a sign") }
+
   var shapes = List<Html>()
   for at, letter in words.upper_ascii().char_list() {
-    if not letters.any(((known, _)) => known == letter) {
-      panic("the neon alphabet lacks a letter of a sign")
-    }
-
     shapes.push("<use href='#letter{Int(letter)}' x='{at * letter_pitch}'/>")
   }
 

@@ -232,3 +232,29 @@ test "a draft's picture has no par, no goal and no win" {
   expect not svg.contains("wanted") and not svg.contains("<desc>") and not svg.contains("home in")
   expect_true_to_the_rules(played)
 }
+
+fn titled(title: Str) -> Session { Session.of_page(book.Page { ..book.pages[0], title }, []) }
+
+test "the longest title in neon is drawn whole, and fits the narrowest picture" {
+  title = "W".repeat(40)
+  svg = draw(titled(title))
+  expect reading.marks_in(svg).any(mark => mark.words == "{title}   0 NAPS SO FAR   PAR 2")
+  expect neon.text_width("{title}   999 naps so far   par 12", 18) < reading.extent(svg).0
+}
+
+test "any other title is drawn whole in plain lettering, and fits" {
+  (title, written) = each(
+    ("Crowns & Crusts, <Part 2>", "Crowns &amp; Crusts, &lt;Part 2&gt;"),
+    ("</svg>]]><!--", "&lt;/svg&gt;]]&gt;&lt;!--"),
+    ("Café  Noir", "Café  Noir"),
+    ("雨".repeat(40), "雨".repeat(40)),
+    ("🚋".repeat(40), "🚋".repeat(40)),
+  )
+  played = titled(title)
+  svg = draw(played)
+  printed = reading.marks_in(svg).filter(mark => mark.kind == :print).map(mark => mark.words)
+  expect printed[..2] == [written, "0 naps so far   par 2"]
+  expect between(svg, "textLength='", "'")[0].to_float() is some(length)
+    and 0.0 < length < reading.extent(svg).0
+  expect_true_to_the_rules(played)
+}
