@@ -126,3 +126,13 @@ test "no bytes cause a panic, wherever they are" (bytes: List<u8>, at: u8) {
   _ = read(bytes) catch _ {}
   _ = read(concat([sample.bytes.first_items(at), bytes, sample.bytes.last_items(at)])) catch _ {}
 }
+
+test "par is worked out, and a draft has none" {
+  expect read(sample).page().par == 6
+  expect read(with_line(6, "")).page().par is none
+}
+
+test "a puzzle that's won before any nap, or has no finish, is refused" {
+  expect read(with_line(6, "wanted: plague doctor bookie")).page() fails :already_won
+  expect read(with_line(6, "wanted: Viking launderette")).page() fails :no_finish
+}
