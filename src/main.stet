@@ -3,22 +3,26 @@ import cli
 import io
 import system
 import ./picture/picture
+import ./puzzle_file { Fault, Unplayable }
 import ./session { Mistake, Session }
 import ./solver
 import ./words
 
 // Too Polite to Move: doze on strangers' shoulders, and strand them in other centuries.
 //
+// A puzzle is a number from `polite list`, or a file's name.
+//
 // A nap is a tram and a shoulder, such as in:dot (back in time) or out:colin2 (forward, on Colin
 // II). Give all of your naps each time. Start with `polite play 1`.
 type Command =
-  | rules                                         // explain the game
-  | list                                          // list the puzzles
-  | trades                                        // show how family businesses change
-  | cast                                          // list the people who can be in a puzzle
-  | play(puzzle: Int, naps: List<Text>, Drawing)  // take these naps, and draw what came of them
-  | hint(puzzle: Int, naps: List<Text>, Search)   // suggest the next nap
-  | solve(puzzle: Int, naps: List<Text>, Search)  // finish in the fewest naps
+  | rules   // explain the game
+  | list    // list the puzzles
+  | trades  // show how family businesses change
+  | cast    // list the people who can be in a puzzle
+  // take these naps, and draw what came of them
+  | play(puzzle: cli.Setting, naps: List<Text>, Drawing)
+  | hint(puzzle: cli.Setting, naps: List<Text>, Search)   // suggest the next nap
+  | solve(puzzle: cli.Setting, naps: List<Text>, Search)  // finish in the fewest naps
 
 data Drawing {
   out: cli.File?,  // where to save the picture, in place of street.svg
@@ -29,10 +33,39 @@ data Search {
 }
 
 type OutOfSight { within: u8 }
+type Misuse = advice_on_draft | picture_over_puzzle
+
+// A file is read whole, so without this an endless one would use up all of memory.
+const max_file_bytes = 64 * 1024 * 1024
 
 Command is cli.Cli
 Drawing is cli.Cli { out as "-o --out FILE" }
 Search is cli.Cli { within as "--within N" }
+
+// An integer of any size means the book, and anything else names a file.
+fn file_named(puzzle: cli.Setting) -> Path? {
+  text = puzzle.text()
+  digits = text.strip_prefix("-") else text.trim_prefix("+")
+  if not digits.is_empty() and digits.bytes.all(byte => byte.is_digit()) { return none }
+
+  path: Path = "{puzzle.setting()}"
+  path
+}
+
+// The puzzle is judged before any of the naps are.
+fn open(puzzle: cli.Setting, naps: [Text], allows_draft: Bool) -> Session {
+  claim if succeeds { Session.of_page returned _ }
+
+  path = file_named(puzzle) else {
+    number = puzzle.text().to_int() else fail Mistake.no_such_puzzle(puzzle.text())
+    return Session(number, naps)
+  }
+
+  page = puzzle_file.read(io.read(path, max_file_bytes)).page()
+  if page.puzzle.is_draft() and not allows_draft { fail Misuse.advice_on_draft }
+
+  Session.of_page(page, naps)
+}
 
 fn advise(played: Session, search: Search) -> solver.Advice {
   solver.advise(played.start(), played.naps, search.within)
@@ -41,8 +74,8 @@ fn advise(played: Session, search: Search) -> solver.Advice {
 
 fn run(command: Command) {
   // A refused nap leaves the last picture as it was.
-  claim before io.save_or_print(_, _) { Session.new returned _ }
-  claim never uses files except [io.save_or_print]
+  claim before io.save_or_print(_, _) { open returned _ }
+  claim never uses files except [io.read, io.is_same_file, io.save_or_print]
 
   match command {
     :rules => io.write_stdout(words.how_to_play)
@@ -50,18 +83,22 @@ fn run(command: Command) {
     :trades => io.write_stdout(words.trade_guide())
     :cast => io.write_stdout(words.cast_list())
     :play(puzzle, naps, drawing) => {
-      played = Session(puzzle, naps)
+      played = open(puzzle, naps, allows_draft: true)
       path: Path = if drawing.out is some(file) { file.path() } else { "street.svg" }
+      if file_named(puzzle) is some(source) and io.is_same_file(source, path) {
+        fail Misuse.picture_over_puzzle
+      }
+
       io.save_or_print(path, add => add(picture.draw(played)))
       io.write_stdout(words.position(played))
       Log.line("The picture is in {path}")
     }
     :hint(puzzle, naps, search) => {
-      played = Session(puzzle, naps)
+      played = open(puzzle, naps, allows_draft: false)
       io.write_stdout(words.hint(played, advise(played, search), search.within))
     }
     :solve(puzzle, naps, search) => {
-      played = Session(puzzle, naps)
+      played = open(puzzle, naps, allows_draft: false)
       io.write_stdout(words.solution(played, advise(played, search), search.within))
     }
   }
@@ -75,6 +112,14 @@ fn main() -> u8 {
         code: u8 = if mistake is :refused(_, _, _) { 1 } else { 2 }
         io.report(code, "polite: {system.unquoted_line(words.complaint(mistake))}")
       }
+      Fault(fault) => io.report(2, "polite: {system.unquoted_line(words.file_fault(fault))}")
+      Unplayable(:already_won) => io.report(1, "polite: this puzzle is already won, before any nap")
+      Unplayable(:no_finish) =>
+        io.report(1, "polite: there's no way to finish within {puzzle_file.max_par} naps")
+      Misuse(:advice_on_draft) =>
+        io.report(2, "polite: this is a draft, with no wanted street to aim for")
+      Misuse(:picture_over_puzzle) =>
+        io.report(2, "polite: the picture would replace the puzzle: choose another file with -o")
       OutOfSight(limit) =>
         io.report(1, "polite: there's no way to finish with --within {limit.within}")
       io.Error(reason) => io.report(3, "polite: {reason}")

@@ -186,7 +186,12 @@ fn read_goal(entry: Entry) -> List<Sign?> {
     goal.push(if lot.equals_no_case_ascii("empty") { none } else { read_sign(entry, lot) })
   }
 
-  if goal[goal.size - 1] is none { fail entry.fault("empty", "the last lot needs a shop") }
+  if goal[goal.size - 1] is none {
+    fail entry.fault(
+      unicode.trim(entry.value.cut_last(',').1 else entry.value),
+      "the last lot needs a shop",
+    )
+  }
 
   goal
 }

@@ -98,6 +98,8 @@ test "a fault is reported with its line and its word" {
     (6, "wanted: wizard barber", "wizard barber"),
     (6, "wanted: plague", "plague"),
     (6, "wanted: plague doctor", "plague doctor"),
+    (6, "wanted: empty", "empty"),
+    (6, "wanted: empty, dandy barber, Empty", "Empty"),
     (6, "wanted: dandy barber, empty", "empty"),
     (6, "wanted: dandy barber,", ","),
     (6, "wanted: dandy barber,, punk oracle", ","),

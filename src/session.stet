@@ -14,7 +14,7 @@ pub type Session {
 
 // `position` counts the naps from 1.
 pub type Mistake =
-  | no_such_puzzle(Int)
+  | no_such_puzzle(Text)
   | not_a_nap(position: Int, word: Text)
   | refused(position: Int, nap: Nap, reason: Refusal)
 
@@ -23,7 +23,7 @@ pub fn Session.new(number: Int, words: [Text]) -> Session {
     result.page == book.pages[number - 1] and result.naps.size == words.size
   }
 
-  if not (1 <= number <= book.pages.size) { fail Mistake.no_such_puzzle(number) }
+  if not (1 <= number <= book.pages.size) { fail Mistake.no_such_puzzle("{number}") }
 
   Session.of_page(book.pages[number - 1], words, number)
 }

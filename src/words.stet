@@ -4,6 +4,7 @@ import ./book
 import ./cast { Century, Family, Person, Sign, Trade, present }
 import ./names { ordinal }
 import ./notation
+import ./puzzle_file { Fault }
 import ./rules { Direction, Game, Nap, Refusal }
 import ./session { Mistake, Session }
 import ./solver { Advice }
@@ -188,6 +189,17 @@ pub fn complaint(mistake: Mistake) -> Text {
     :no_such_puzzle(number) => "there's no puzzle {number}: choose from 1 to {book.pages.size}"
     :not_a_nap(at, word) => "nap {at}, {word}: write a nap like in:dot or out:colin2"
     :refused(at, nap, reason) => "nap {at}, {notation.write(nap)}, from the {ordinal(nap.pillow.born)} century: {refusal(reason)}"
+  }
+}
+
+pub fn file_fault(fault: Fault) -> Text {
+  match fault {
+    :missing(field) => "the puzzle has no {field.name} field"
+    :at(line, word, problem) => {
+      // A file that isn't a puzzle at all may be one enormous word.
+      start = word.first_bytes(500)
+      "line {line}, {start}{if start == word { "" } else { "..." }}: {problem}"
+    }
   }
 }
 

@@ -128,3 +128,7 @@ test "a draft has no par and no Wanted section, and being home doesn't win it" {
   expect not told.contains("Wanted") and not told.contains("just right")
   expect told.contains("\n\nYou're in the 21st century.\n")
 }
+
+test "a fault shows only the start of an enormous word" {
+  expect file_fault(:at(1, "é".repeat(9999), "no")) == "line 1, {"é".repeat(250)}...: no"
+}
