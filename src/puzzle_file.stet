@@ -51,6 +51,27 @@ data Entry { field: Field, line: Int, value: Text }
 
 fn Entry.fault(self, word: Str, problem: Str) -> Fault { :at(@line, word, problem) }
 
+pub fn write(file: PuzzleFile) -> Text {
+  puzzle = file.puzzle
+  lots: List<Text> =
+    puzzle.goal.map(lot => if lot is some(sign) { names.shop(sign) } else { "empty" })
+  var text = ""
+  for field in Field.all {
+    value: Text = match field {
+      :title => file.title
+      :story => file.story else ""
+      :line => "{puzzle.first} to {puzzle.last}"
+      :passengers => puzzle.passengers.map(family => family.name).join(" ")
+      :shopkeepers => puzzle.shopkeepers.map(family => family.name).join(" ")
+      :wanted => lots.join(", ")
+    }
+
+    if not value.is_empty() { text.add("{field.name}: {value}\n") }
+  }
+
+  text
+}
+
 // Fails with the first Fault that it finds.
 pub fn read(contents: [u8]) -> PuzzleFile {
   entries = entries_in(contents)

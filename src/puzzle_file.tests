@@ -1,4 +1,8 @@
 import ./book
+import ./helpers { wander }
+import ./notation
+import ./session { Session }
+import ./words
 
 const sample = """
   title: Mind the Gap
@@ -137,4 +141,25 @@ test "par is worked out, and a draft has none" {
 test "a puzzle that's won before any nap, or has no finish, is refused" {
   expect read(with_line(6, "wanted: plague doctor bookie")).page() fails :already_won
   expect read(with_line(6, "wanted: Viking launderette")).page() fails :no_finish
+}
+
+test "a file is written as a player would write it, without the fields that it lacks" {
+  expect write(read(sample)) == sample
+  expect write(read("passengers: Dot\ntitle: x\nline: 21 to 21"))
+    == "title: x\nline: 21 to 21\npassengers: dot\n"
+}
+
+fn through_a_file(page: Page) -> Page {
+  read(write(PuzzleFile { title: page.title, story: page.story, puzzle: page.puzzle })).page()
+}
+
+test "a book puzzle that's written out reads back as the same page, par and all" {
+  page = book.pages[each(0..book.pages.size)]
+  expect through_a_file(page) == page
+}
+
+test "a book puzzle in a file plays the same, but for its number" (puzzle: u8, choices: List<u8>) {
+  original = wander(puzzle, choices)
+  copied = Session.of_page(through_a_file(original.page), original.naps.map(notation.write))
+  expect words.position(copied) == words.position(original).cut_text(". ").1
 }
