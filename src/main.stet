@@ -2,6 +2,7 @@
 import cli
 import io
 import system
+import ./inventor
 import ./picture/picture
 import ./puzzle_file { Fault, Unplayable }
 import ./session { Mistake, Session }
@@ -23,6 +24,7 @@ type Command =
   | play(puzzle: cli.Setting, naps: List<Text>, Drawing)
   | hint(puzzle: cli.Setting, naps: List<Text>, Search)   // suggest the next nap
   | solve(puzzle: cli.Setting, naps: List<Text>, Search)  // finish in the fewest naps
+  | invent(seed: inventor.Seed, Difficulty)               // print a new puzzle file
 
 data Drawing {
   out: cli.File?,  // where to save the picture, in place of street.svg
@@ -30,6 +32,10 @@ data Drawing {
 
 data Search {
   within: u8 = 12,  // look this many naps ahead
+}
+
+data Difficulty {
+  par: inventor.Par = 5,  // the fewest naps that will finish it
 }
 
 type OutOfSight { within: u8 }
@@ -40,6 +46,7 @@ const max_file_bytes = 64 * 1024 * 1024
 
 Command is cli.Cli
 Drawing is cli.Cli { out as "-o --out FILE" }
+Difficulty is cli.Cli { par as "--par N" }
 Search is cli.Cli { within as "--within N" }
 
 // An integer of any size means the book, and anything else names a file.
@@ -101,6 +108,8 @@ fn run(command: Command) {
       played = open(puzzle, naps, allows_draft: false)
       io.write_stdout(words.solution(played, advise(played, search), search.within))
     }
+    :invent(seed, difficulty) =>
+      io.write_stdout(puzzle_file.write(inventor.invent(seed, difficulty.par)))
   }
 }
 
