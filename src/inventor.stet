@@ -37,7 +37,7 @@ pub fn invent(seed: Seed, par: Par) -> PuzzleFile {
     puzzle = Puzzle { ..draft, goal }
     start = Game(puzzle)
     route = solver.fewest_naps(start, par) else panic("the naps that made the street finish it")
-    if route.size < par or can_win_without_heirs(start, par) { continue }
+    if route.size < par or way_without_heirs(start, par) is not none { continue }
 
     return PuzzleFile { title: random_title(edit rng), story: random_story(edit rng, goal), puzzle }
   }
@@ -75,22 +75,35 @@ fn street_after_naps(edit rng: Rng, take game: Game, nap_count: Size) -> List<Si
   copy signs[..last_shop + 1]
 }
 
-fn can_win_without_heirs(game: Game, max_naps: Size) -> Bool {
-  claim result == any route: List<Nap> {
+fn way_without_heirs(game: Game, max_naps: Size) -> List<Nap>? {
+  claim if result is some(route) {
     wins(game, route) and route.size <= max_naps and not uses_heir(route)
   }
 
-  if street.is_won(game) { return true }
-  if max_naps == 0 { return false }
+  claim if result is none {
+    every route: List<Nap> {
+      if wins(game, route) and route.size <= max_naps { uses_heir(route) }
+    }
+  }
 
-  for nap in game.allowed_naps() {
+  if street.is_won(game) { return some([]) }
+  if max_naps == 0 { return none }
+
+  allowed = game.allowed_naps()
+  for at, nap in allowed {
+    invariant every route: List<Nap> {
+      if wins(game, route) and 0 < route.size <= max_naps and allowed[..at].has(route[0]) {
+        route[0].pillow.generation > 0 or uses_heir(route[1..])
+      }
+    }
+
     if nap.pillow.generation > 0 { continue }
 
     // allow(slow-guard): the rules judge each of these naps, as they do the player's.
-    if can_win_without_heirs((copy game).after(nap), max_naps - 1) { return true }
+    if way_without_heirs((copy game).after(nap), max_naps - 1) is some(rest) { return [nap] + rest }
   }
 
-  false
+  none
 }
 
 const title_starts: List<Text> = [
