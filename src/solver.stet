@@ -85,7 +85,7 @@ fn naps_needed(game: Game) -> Size? {
 
   // A pillow who closes a shop today opens another, unless you both wake in the future. And then
   // one more will open when you come back.
-  if keepers.size + Int(game.here > present) > goal.size {
+  if keepers.size + Int(game.here > present) > goal.count(lot => lot is not none) {
     prove every route: List<Nap> { not wins(game, route) } by {
       if wins(game, route) { shops_never_get_fewer(game, route, keepers) }
     }

@@ -10,13 +10,29 @@ spec fn is_in_dynasty(elder: Person, person: Person) -> Bool {
   person == elder or rules.descends(elder, person)
 }
 
+spec fn shops_wanted(goal: [Sign?]) -> Int { goal.count(lot => lot is not none) }
+
+// The places in the street where a shop is wanted.
+spec fn shop_lots(goal: [Sign?]) -> [Int] {
+  claim result.size == shops_wanted(goal)
+  claim every at, lot in goal {
+    if lot is not none { result.has(at) }
+  }
+
+  decreases goal.size
+
+  if goal.size == 0 { return [] }
+  last = goal.size - 1
+  if goal[last] is none { shop_lots(goal[..last]) } else { shop_lots(goal[..last]) + [last] }
+}
+
 proof fn a_win_has_a_lot_for_each_keeper(game: Game, keepers: [Person]) {
   require street.is_won(game) returns _ and street.is_won(game) and keep_shops(game, keepers)
-  claim keepers.size <= game.puzzle.goal.size
+  claim keepers.size <= shops_wanted(game.puzzle.goal)
 
-  // Each has a different lot, and no shop is open beyond the goal's last.
+  // Each has a different lot, and no shop is open where none is wanted.
   lots = street.lots(game, present)
-  pigeonhole_in_range(keepers, keeper => lots.find(:open(keeper)) else 0, 0, game.puzzle.goal.size)
+  pigeonhole(keepers, keeper => lots.find(:open(keeper)) else 0, shop_lots(game.puzzle.goal))
 }
 
 // A nap closes no shop today but that of the pillow or one heir of theirs, and none at all if it
@@ -44,7 +60,7 @@ proof fn no_heir_has_been_moved(game: Game, nap: Nap) {
 // A player in the future counts as one shop, which the pillow on the way back will open.
 proof fn shops_never_get_fewer(game: Game, route: [Nap], keepers: [Person]) {
   require wins(game, route) and keep_shops(game, keepers)
-  claim keepers.size + Int(game.here > present) <= game.puzzle.goal.size
+  claim keepers.size + Int(game.here > present) <= shops_wanted(game.puzzle.goal)
   decreases route.size
 
   if route.size == 0 {
