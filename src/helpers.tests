@@ -18,7 +18,10 @@ pub const draft = book.Page {
 
 // Takes one of the allowed naps for each choice, in one of the book's puzzles.
 pub fn wander(puzzle: u8, choices: [u8]) -> Session {
-  var played = Session(Int(puzzle) % book.pages.size + 1, [])
+  wander_from(Session(Int(puzzle) % book.pages.size + 1, []), choices)
+}
+
+pub fn wander_from(take played: Session, choices: [u8]) -> Session {
   for choice in choices {
     allowed = played.game.allowed_naps()
     if allowed.is_empty() { break }

@@ -1,8 +1,8 @@
 import /src/book
 import /src/cast { Family, Person, Sign, Trade }
-import /src/helpers { draft, nap_on, wander }
+import /src/helpers { draft, nap_on, wander, wander_from }
 import /src/notation
-import /src/rules { Game }
+import /src/rules { Game, Puzzle }
 import /src/solver
 import ./reading { Kind, Mark }
 
@@ -257,4 +257,20 @@ test "any other title is drawn whole in plain lettering, and fits" {
   expect between(svg, "textLength='", "'")[0].to_float() is some(length)
     and 0.0 < length < reading.extent(svg).0
   expect_true_to_the_rules(played)
+}
+
+test "with everyone in the cast, each sign and each seat is in the picture" (choices: List<u8>) {
+  split = each(1, 8, 15)
+  puzzle = Puzzle {
+    first: 11,
+    last: 23,
+    passengers: Family.all.last_items(split),
+    shopkeepers: Family.all.first_items(Family.all.size - split),
+  }
+
+  played = wander_from(Session.of_page(book.Page { ..draft, puzzle }, []), choices)
+  expect_true_to_the_rules(played)
+  svg = draw(played)
+  width = reading.extent(svg).0
+  expect reading.marks_in(svg).all(mark => mark.x < width - 60.0 or mark.kind != :print)
 }
