@@ -3,7 +3,7 @@
 A puzzle game about dozing on tram passengers' shoulders and stranding them in other centuries.
 Your pillow opens a shop and founds a dynasty, whose heirs are new shoulders. Each of the nine
 puzzles asks for a particular present-day street, with you back home. The last one wants a Viking
-launderette beside an astronaut's pie shop.
+launderette beside an astronaut's pie shop. After those, write your own or have the game invent some.
 
 ## Playing
 Build it with `stet build -o tmp/polite`, and then:
@@ -21,11 +21,53 @@ Nothing is saved between runs, so give all of your naps each time. `play` draws 
 every century of the puzzle's line, in street.svg or the file after `-o`. Open it in a browser.
 
 `hint` and `solve` look 12 naps ahead, or as many as `--within N` says, up to 255. If they find no
-finish, they say which naps to take back. That takes under a second, or a few seconds at most
-with a high `--within`.
+finish, they say which naps to take back. In the book's puzzles that takes under a second, or a
+few seconds at most with a high `--within`.
 
-The exit code is 1 for a nap that's refused or a search that finds nothing, 2 for a mistyped
-command, and 3 if output can't be written.
+The exit code is 1 for a nap or a puzzle that's refused or a search that finds nothing, 2 for a
+mistyped command or a fault in a puzzle file, and 3 if a file can't be read or output can't be
+written.
+
+## Writing a puzzle
+`play`, `hint` and `solve` take a file's name in place of a number. Save this as gap.txt, and run
+`tmp/polite play gap.txt`:
+
+    title: Mind the Gap
+    story: Two tea rooms, and no shared wall.
+    line: 14 to 23
+    passengers: beau mabel spike colin dot priya bolt
+    shopkeepers: quill
+    wanted: plague doctor tea room, empty, robot tea room
+
+- Fields come in any order, once each, and never blank. `story`, `shopkeepers` and `wanted` may be
+  left out. Blank lines, lines that begin with `#` and extra spaces are ignored. Case matters only
+  in the title and the story.
+- A title has up to 40 printable characters of any kind, and a story 120.
+- The line lies within 11 to 23, and includes 21 and everyone's own century.
+- `tmp/polite cast` lists the people. Nobody is named twice. Passengers are listed, and shopkeepers
+  of one century choose lots, in the order that you give.
+- `wanted` gives one to six lots from No. 1. A shop is a kind from `cast` and a trade from `trades`.
+  `empty` is a lot with nothing open, and can't come last.
+
+The game works out the par. It refuses a puzzle that has no finish within 12 naps, or is won before
+any nap.
+
+A file without `wanted` is a draft. You can `play` it, but it has no par, no win and no hints. So to
+make a puzzle, nap around in a draft until you're home and like the street, and write that street
+after `wanted`.
+
+Par is worked out on every run, usually at once. With most of the cast and several early
+shopkeepers, it can take some seconds: the slowest file found takes about 10 to refuse. A hint may
+search that much for each nap that it takes back, and with a high `--within` it can take minutes
+or longer.
+
+## Inventing a puzzle
+
+    tmp/polite invent 7 --par 6 > seven.txt
+    tmp/polite play seven.txt
+
+The seed is 0 to 999999999, and the par is 4 to 10, or 5 if you leave it out. The same seed and par
+give the same file, so friends can race. To finish in par, you'll have to nap on an heir.
 
 ## What's sure
 **Proved,** for any puzzle and any naps:
@@ -43,13 +85,18 @@ command, and 3 if output can't be written.
   later. Newcomers take the lowest numbers that are to let: a shopkeeper first, and then pillows in
   the order of your naps.
 - You've won exactly when you're home and each lot has the sign that's wanted there. A closed shop
-  counts as an empty lot.
+  counts as an empty lot. A draft is never won.
 - The sign that's forecast for a nap is the one that the pillow, or their heir, then has today. No
   sign is forecast exactly when the nap ends after today, and then they have no shop today.
 - The solver's naps win under the rules that judge you, and no fewer would from the position where
   they start.
 - The solver takes back as few naps as it can to bring a finish within its limit. It gives up only
   if there's none from any position that you've been in.
+- A file's puzzle can be finished in the par that's worked out for it, and no fewer naps would do.
+  It's refused as already won, or as having no finish within 12 naps, only if that's so.
+- An invented puzzle can be finished in the par that you asked for and no fewer, and not in par
+  without a nap on an heir. That holds because `invent` tries each candidate with proved searches,
+  until one passes.
 - `play` saves no picture until all of its naps have been accepted.
 
 **Where the proofs stop:**
@@ -59,16 +106,21 @@ command, and 3 if output can't be written.
   their answers in words and pictures, are only tested.
 
 **Only tested:**
-- Every puzzle can be finished, in its par. The solver's naps for all nine are played through.
+- The book's puzzles can be finished, in their pars. The solver's naps for all nine are played through.
 - How a trade changes with each generation, and what heirs wear, which the proofs take as given.
   These, and the trams and streets too, are compared with a slow model that lives through history.
-- The solver's speed. It's timed at its highest limit, from each position on a way to win and each
+- The solver's speed in the book. It's timed at its highest limit, from each position on a way to win and each
   wrong turn off one.
+- Reading and writing puzzle files, their faults, and that odd ones don't crash the game. The book's
+  nine are written out, and read back as the same puzzles with the same pars.
+- That `invent` finds a puzzle promptly, gives the same one each time, and gives at least 80 streets
+  for seeds 1 to 100. Those seeds' files are solved and played at every par.
 - Reading naps, and the printed text. In generated games, each nap on offer is typed back in and
   compared with its forecast, and so are the hints and solutions for the first six puzzles.
 - The pictures. In generated games and after each solution, the SVG is read back by position: each
-  century's signs at their house numbers, the crossed-out signs, the goal and the trams. How the
-  scenery, the emblems and the letters' shapes look isn't tested.
+  century's signs at their house numbers, the crossed-out signs, the goal and the trams. So are
+  drafts, and titles in plain lettering. How the scenery, the emblems and the letters' shapes look
+  isn't tested.
 
 **Checked as it runs:** a puzzle's people all belong to its line, and the rules judge each of the
 solver's naps as they do yours.
@@ -76,5 +128,6 @@ solver's naps as they do yours.
 ## The code
 src/rules.stet and src/street.stet are the rules library, with the passengers and trades in
 src/cast.stet. src/solver.stet searches by asking them, and src/book.stet has the puzzles.
+src/puzzle_file.stet reads and writes players' puzzles, and src/inventor.stet makes up new ones.
 src/main.stet is the driver, src/words.stet what it prints, and src/picture/ what it draws.
 src/proofs/ has the lemmas that the claims rest on.
