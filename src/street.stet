@@ -145,6 +145,7 @@ fn replay(founders: [Founder], first: Century, last: Century) -> List<Lot> {
     street = handed_down(street, founders, century)
     spec heirs = street
     for at, founder in founders {
+      // The newcomers so far have each chosen a lot, in turn.
       invariant street == with_newcomers(heirs, founders[..at], century)
       invariant every person: Person {
         street.has(:open(person))
