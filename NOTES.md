@@ -1,15 +1,14 @@
 # Notes
 
 ## Open questions
-- **What's a printable character?** We count Unicode code points, so an accent that's typed separately counts as one more. We refuse control characters (tabs too), line separators, marks that change the direction of text, and code points that Unicode hasn't assigned.
-- **How large may a puzzle file be?** The ticket gives no limit, but no file may crash the game, and an endless one would use up memory. So a file of over 64 MiB counts as one that can't be read.
+- **Should `dare` print a puzzle that the game would refuse?** The ticket refuses only a street with nothing open, or with a shop beyond No. 6. But naps can also leave a street that nobody can make and be home within 12 naps (`dare 1 in:dot`), or the one that the puzzle began with (`dare 4`). Rule 5 says that every puzzle can be finished in its par, and a friend couldn't even open these. So `dare` refuses them too, and exits with 1.
 
 ## Rules that must always hold
 1. I wake as many centuries away as the shoulder is soft, forward on an outbound tram and back on an inbound one, and my pillow comes too.
 2. A nap never changes a century before both the one I left and the one I woke in.
 3. A nap is forbidden exactly when it would erase someone I've already moved. So nobody I've moved is ever erased.
 4. I've won only when I'm home and the street is exactly the one that was asked for.
-5. Every puzzle that the game has, accepts or invents can be finished back home in its par, under the rules that judge me, and no fewer naps would do.
+5. Every puzzle that the game has, accepts, invents or prints as a dare can be finished back home in its par, under the rules that judge me, and no fewer naps would do.
 6. The solver's naps really finish the puzzle, and no fewer would.
 7. The picture shows every century's signs as the rules have them, each at its own number.
 8. The shop that's forecast for a nap is the one that the nap then gives.
@@ -17,6 +16,8 @@
 10. No file, however odd, crashes the game or spoils the picture.
 11. A draft is never won.
 12. An invented puzzle has exactly the par that I asked for, and can't be finished in par without a nap on an heir. The same seed and par give the same file.
+13. A dare wants exactly the street that my naps made, with each shop at its own number.
+14. My friend begins a dare with the same trams and streets that I began with.
 
 ## Other rules
 - Home is the 21st century. Each puzzle's line covers some of the 11th to the 23rd, and "every century" means those.
@@ -36,8 +37,12 @@
 - An integer always means the book, however large or negative. A file named 7 is `./7`.
 - A puzzle is judged before any nap is read: first its file's rules, then whether it's a draft, already won or has no finish.
 - A puzzle file is UTF-8, and may have a byte-order mark and CR LF line ends. Other bytes break the rules (exit code 2), except in a comment. A `#` later in a line is just text.
+- A file of over 64 MiB can't be read (exit code 3).
+- Characters are Unicode code points, so an accent that's typed separately counts as one more. Control characters (tabs too), line separators, marks that change the direction of text and unassigned code points aren't printable.
 - Only one fault in a file is reported. Someone who is named twice, even once as a passenger and once as a shopkeeper, is reported at the later place. Someone whose century is off the line is reported where they're named.
 - `wanted` may ask for a shop of someone who isn't in the puzzle. That breaks no rule of the file, but there's no way to finish.
 - A title is drawn in neon capitals if the neon alphabet has all of its characters, and otherwise in plain lettering.
 - `play` won't save the picture over the puzzle's own file, and exits with 2.
 - At each par, seeds 1 to 100 invent at least 80 different wanted streets.
+- You needn't be home to dare a friend, and may have taken any number of naps, so long as some 12 or fewer make the same street and end at home.
+- `--title` loses the white space at its ends, as a file's title does, and can't be blank. It's judged before the puzzle and the naps.
