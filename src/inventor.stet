@@ -68,11 +68,10 @@ fn street_after_naps(edit rng: Rng, take game: Game, nap_count: Size) -> List<Si
     game = game.after(allowed[rng.below(allowed.size)])
   }
 
-  signs = street.lots(game, present).map(lot => lot.sign())
-  last_shop = try signs.find_last_where(sign => sign is not none)
-  if game.here != present or last_shop >= max_lots { return none }
+  goal = street.as_goal(game)
+  if game.here != present or goal.is_empty() or goal.size > max_lots { return none }
 
-  copy signs[..last_shop + 1]
+  goal
 }
 
 fn way_without_heirs(game: Game, max_naps: Size) -> List<Nap>? {

@@ -241,6 +241,18 @@ pub fn wanted_at(goal: [Sign?], at: Size) -> Sign? {
   if at < goal.size { goal[at] } else { none }
 }
 
+// The goal that asks for today's street as it stands. It's empty if nothing is open.
+pub fn as_goal(game: Game) -> List<Sign?> {
+  claim lots(game, present) returns _
+    and every at: Size { wanted_at(result, at) == sign_at(lots(game, present), at) }
+
+  claim result.is_empty() or result[result.size - 1] is not none
+
+  signs = lots(game, present).map(lot => lot.sign())
+  last_shop = signs.find_last_where(sign => sign is not none) else return []
+  copy signs[..last_shop + 1]
+}
+
 pub fn is_won(game: Game) -> Bool {
   claim result
     == (game.puzzle.goal.size > 0 and game.here == present and every at: Size {

@@ -71,3 +71,23 @@ test "a draft isn't won even by an empty street, though a puzzle may ask for one
   expect not is_won(Game(Puzzle { first: 21, last: 21, passengers: [:colin] }))
   expect is_won(Game(Puzzle { first: 21, last: 21, passengers: [:colin], goal: [none] }))
 }
+
+test "a street's goal runs from No. 1 to its last open shop" {
+  expect as_goal(round_trip([])) == [bathhouse, oracle]
+
+  var game = Game(Puzzle { first: 18, last: 22, passengers: [:vega], shopkeepers: [:beau, :mabel] })
+  var last_closed = copy game
+  doze(edit last_closed, :outbound, :mabel, 2)
+  expect as_goal(last_closed) == [Sign { family: :beau, trade: :smithy }]
+
+  doze(edit game, :outbound, :beau, 3)
+  expect as_goal(game) == [none, Sign { family: :mabel, trade: :bookie }]
+}
+
+test "a street with no shops, or only closed ones, has no goal" {
+  expect as_goal(Game(Puzzle { first: 21, last: 21, passengers: [:colin] })).is_empty()
+
+  var game = Game(Puzzle { first: 18, last: 22, passengers: [:vega], shopkeepers: [:beau] })
+  doze(edit game, :outbound, :beau, 3)
+  expect as_goal(game).is_empty()
+}
