@@ -2,6 +2,7 @@
 import cli
 import io
 import system
+import ./dare { UnfitStreet }
 import ./inventor
 import ./picture/picture
 import ./puzzle_file { Fault, Unplayable }
@@ -25,6 +26,8 @@ type Command =
   | hint(puzzle: cli.Setting, naps: List<Text>, Search)   // suggest the next nap
   | solve(puzzle: cli.Setting, naps: List<Text>, Search)  // finish in the fewest naps
   | invent(seed: inventor.Seed, Difficulty)               // print a new puzzle file
+  // print a puzzle file that wants the street these naps make
+  | dare(puzzle: cli.Setting, naps: List<Text>)
 
 data Drawing {
   out: cli.File?,  // where to save the picture, in place of street.svg
@@ -110,6 +113,10 @@ fn run(command: Command) {
     }
     :invent(seed, difficulty) =>
       io.write_stdout(puzzle_file.write(inventor.invent(seed, difficulty.par)))
+    :dare(puzzle, naps) => {
+      played = open(puzzle, naps, allows_draft: true)
+      io.write_stdout(puzzle_file.write(dare.make(played)))
+    }
   }
 }
 
@@ -125,6 +132,7 @@ fn main() -> u8 {
       Unplayable(:already_won) => io.report(1, "polite: this puzzle is already won, before any nap")
       Unplayable(:no_finish) =>
         io.report(1, "polite: there's no way to finish within {puzzle_file.max_par} naps")
+      UnfitStreet(reason) => io.report(1, "polite: {system.unquoted_line(words.no_dare(reason))}")
       Misuse(:advice_on_draft) =>
         io.report(2, "polite: this is a draft, with no wanted street to aim for")
       Misuse(:picture_over_puzzle) =>

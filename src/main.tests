@@ -230,8 +230,13 @@ test "hint and solve take a file" with scenarios {
 }
 
 test "a puzzle with no finish, or none needed, is refused whatever the naps" with scenarios {
-  (command, option) =
-    each(("play", ""), ("hint", ""), ("solve", " --within 0"), ("hint", " --within 99"))
+  (command, option) = each(
+    ("play", ""),
+    ("hint", ""),
+    ("solve", " --within 0"),
+    ("hint", " --within 99"),
+    ("dare", ""),
+  )
   with_tool(() => {
     write_file(
       "back.txt",
@@ -288,7 +293,7 @@ test "a draft can be played, but not solved" with scenarios {
 }
 
 test "a file that breaks the rules exits with 2, and one that can't be read with 3" with scenarios {
-  command = each("play", "hint", "solve")
+  command = each("play", "hint", "solve", "dare")
   with_tool(() => {
     write_file(
       "bread.txt",
@@ -363,4 +368,82 @@ test "invent exits with 2 for any other seed or par" with scenarios {
       expect run_command("invent {rest}") is CommandResult { exit_code: 2, stdout: "", .. }
     }
   })
+}
+
+test "dare prints a book puzzle with a new street, and without its number or story" with scenarios {
+  with_tool(() => {
+    expect run_command("dare 1 in:colin out:mabel out:colin2") == CommandResult {
+      stdout: "title: There and Back\nline: 18 to 21\npassengers: beau mabel colin dot\nwanted: commuter bathhouse, governess oracle\n",
+    }
+
+    naps =
+      "in:priya in:pip3 in:quill in:odo out:astrid out:quill4 out:odo8 out:quill5 in:vega out:odo9"
+    stdout = """
+      title: The Last Tram to Valhalla
+      line: 11 to 22
+      passengers: astrid odo giles quill beau spike priya vega
+      shopkeepers: pip
+      wanted: monk smithy, student pawnshop, jester oracle, astronaut pie shop, Viking launderette
+
+      """
+    expect run_command("dare 9 {naps}") == CommandResult { stdout }
+  })
+}
+
+test "dare tidies a draft, keeps its story, and changes no file" with scenarios {
+  draft = """
+    # Not for sending
+    Shopkeepers: Bess MABEL
+    line: 16 to 22
+
+    story: Her Majesty's teeth: are the pies to blame?
+    passengers:  priya dot spike grace vega
+    title: Crowns & Crusts
+
+    """
+  stdout = """
+    title: Crowns & Crusts
+    story: Her Majesty's teeth: are the pies to blame?
+    line: 16 to 22
+    passengers: priya dot spike grace vega
+    shopkeepers: bess mabel
+    wanted: queen dentist, empty, astronaut pie shop
+
+    """
+  with_tool(() => {
+    write_file("crowns.txt", draft)
+    expect run_command("dare crowns.txt out:mabel3 in:vega out:bess5") == CommandResult { stdout }
+    expect read_file("crowns.txt") == draft and read_file("street.svg") is none
+  })
+}
+
+test "dare refuses a street with nothing open, or a shop beyond No. 6" with scenarios {
+  with_tool(() => {
+    for command in ["dare 1", "dare 3 out:colin", "dare 4 out:grace5"] {
+      expect_error(command, 1, "nothing is open in the 21st century, so there's no street to want")
+    }
+
+    write_file(
+      "wide.txt",
+      "title: Long Street\nline: 14 to 23\npassengers: spike quill beau mabel bolt priya\nshopkeepers: colin bess pip\n",
+    )
+    expect_error(
+      "dare wide.txt in:bess6 in:spike in:mabel out:beau",
+      1,
+      "a shop is open at No. 7, and a puzzle can't want one beyond No. 6",
+    )
+  })
+}
+
+test "dare fails as play does, for a bad number or a bad nap" with scenarios {
+  (rest, exit_code) = each(("1 in:dot out:colin", 1), ("1 in:dot zzz", 2), ("10", 2))
+  with_tool(() => {
+    dared = run_command("dare {rest}")
+    expect dared.exit_code == exit_code and dared.stdout == ""
+    expect dared == run_command("play {rest}")
+  })
+}
+
+test "the help shows dare" with scenarios {
+  with_tool(() => { expect run_command("--help").stdout.contains("\n  dare ") })
 }

@@ -2,9 +2,10 @@
 import unicode
 import ./book
 import ./cast { Century, Family, Person, Sign, Trade, present }
+import ./dare { UnfitStreet }
 import ./names { ordinal }
 import ./notation
-import ./puzzle_file { Fault }
+import ./puzzle_file { Fault, max_lots }
 import ./rules { Direction, Game, Nap, Refusal }
 import ./session { Mistake, Session }
 import ./solver { Advice }
@@ -200,6 +201,15 @@ pub fn file_fault(fault: Fault) -> Text {
       start = word.first_bytes(500)
       "line {line}, {start}{if start == word { "" } else { "..." }}: {problem}"
     }
+  }
+}
+
+pub fn no_dare(reason: UnfitStreet) -> Text {
+  match reason {
+    :nothing_open =>
+      "nothing is open in the {ordinal(present)} century, so there's no street to want"
+    :too_long(last_shop) =>
+      "a shop is open at No. {last_shop}, and a puzzle can't want one beyond No. {max_lots}"
   }
 }
 

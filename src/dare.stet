@@ -1,0 +1,22 @@
+// Turns the street that a player's naps have made into a puzzle for a friend.
+import ./puzzle_file { PuzzleFile, max_lots }
+import ./rules { Puzzle }
+import ./session { Session }
+import ./street
+
+pub type UnfitStreet = nothing_open | too_long(last_shop: Size)
+
+// Fails if today's street is an UnfitStreet.
+pub fn make(played: Session) -> PuzzleFile {
+  goal = street.as_goal(played.game)
+  if goal.is_empty() { fail UnfitStreet.nothing_open }
+  if goal.size > max_lots { fail UnfitStreet.too_long(goal.size) }
+
+  page = played.page
+  PuzzleFile {
+    title: page.title,
+    // Any other story was about the old goal.
+    story: if page.puzzle.is_draft() { page.story } else { none },
+    puzzle: Puzzle { ..page.puzzle, goal },
+  }
+}
