@@ -1,10 +1,10 @@
 // Turns the street that a player's naps have made into a puzzle for a friend.
-import ./puzzle_file { PuzzleFile, max_lots }
+import ./puzzle_file { PuzzleFile, Unplayable, max_lots }
 import ./rules { Puzzle }
 import ./session { Session }
 import ./street
 
-pub type UnfitStreet = nothing_open | too_long(last_shop: Size)
+pub type UnfitStreet = nothing_open | too_long(last_shop: Size) | unplayable(Unplayable)
 
 // Fails if today's street is an UnfitStreet.
 pub fn make(played: Session) -> PuzzleFile {
@@ -13,10 +13,15 @@ pub fn make(played: Session) -> PuzzleFile {
   if goal.size > max_lots { fail UnfitStreet.too_long(goal.size) }
 
   page = played.page
-  PuzzleFile {
+  file = PuzzleFile {
     title: page.title,
     // Any other story was about the old goal.
     story: if page.puzzle.is_draft() { page.story } else { none },
     puzzle: Puzzle { ..page.puzzle, goal },
   }
+
+  // The naps may have ended away from home, been too many, or left the street as it began. So the
+  // file is judged just as it will be when the friend opens it.
+  _ = file.page() catch reason { fail UnfitStreet.unplayable(reason) }
+  file
 }

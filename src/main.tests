@@ -447,3 +447,20 @@ test "dare fails as play does, for a bad number or a bad nap" with scenarios {
 test "the help shows dare" with scenarios {
   with_tool(() => { expect run_command("--help").stdout.contains("\n  dare ") })
 }
+
+test "dare refuses a street that a friend couldn't play for" with scenarios {
+  with_tool(() => {
+    expect_error(
+      "dare 1 in:dot",
+      1,
+      "your friend would have no way to finish at home with this street within 12 naps",
+    )
+    for command in ["dare 4", "dare 4 out:dot"] {
+      expect_error(
+        command,
+        1,
+        "the puzzle begins with this street, so your friend would already have won",
+      )
+    }
+  })
+}

@@ -5,7 +5,7 @@ import ./cast { Century, Family, Person, Sign, Trade, present }
 import ./dare { UnfitStreet }
 import ./names { ordinal }
 import ./notation
-import ./puzzle_file { Fault, max_lots }
+import ./puzzle_file { Fault, max_lots, max_par }
 import ./rules { Direction, Game, Nap, Refusal }
 import ./session { Mistake, Session }
 import ./solver { Advice }
@@ -210,6 +210,10 @@ pub fn no_dare(reason: UnfitStreet) -> Text {
       "nothing is open in the {ordinal(present)} century, so there's no street to want"
     :too_long(last_shop) =>
       "a shop is open at No. {last_shop}, and a puzzle can't want one beyond No. {max_lots}"
+    :unplayable(:already_won) =>
+      "the puzzle begins with this street, so your friend would already have won"
+    :unplayable(:no_finish) =>
+      "your friend would have no way to finish at home with this street within {max_par} naps"
   }
 }
 
