@@ -7,14 +7,14 @@ import ./street
 pub type UnfitStreet = nothing_open | too_long(last_shop: Size) | unplayable(Unplayable)
 
 // Fails if today's street is an UnfitStreet.
-pub fn make(played: Session) -> PuzzleFile {
+pub fn make(played: Session, new_title: Text? = none) -> PuzzleFile {
   goal = street.as_goal(played.game)
   if goal.is_empty() { fail UnfitStreet.nothing_open }
   if goal.size > max_lots { fail UnfitStreet.too_long(goal.size) }
 
   page = played.page
   file = PuzzleFile {
-    title: page.title,
+    title: new_title else page.title,
     // Any other story was about the old goal.
     story: if page.puzzle.is_draft() { page.story } else { none },
     puzzle: Puzzle { ..page.puzzle, goal },

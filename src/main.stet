@@ -5,7 +5,7 @@ import system
 import ./dare { UnfitStreet }
 import ./inventor
 import ./picture/picture
-import ./puzzle_file { Fault, Unplayable }
+import ./puzzle_file { BadTitle, Fault, Unplayable }
 import ./session { Mistake, Session }
 import ./solver
 import ./words
@@ -27,7 +27,7 @@ type Command =
   | solve(puzzle: cli.Setting, naps: List<Text>, Search)  // finish in the fewest naps
   | invent(seed: inventor.Seed, Difficulty)               // print a new puzzle file
   // print a puzzle file that wants the street these naps make
-  | dare(puzzle: cli.Setting, naps: List<Text>)
+  | dare(puzzle: cli.Setting, naps: List<Text>, Naming)
 
 data Drawing {
   out: cli.File?,  // where to save the picture, in place of street.svg
@@ -41,6 +41,10 @@ data Difficulty {
   par: inventor.Par = 5,  // the fewest naps that will finish it
 }
 
+data Naming {
+  title: cli.AnyText?,  // what to call it, in place of the old puzzle's title
+}
+
 type OutOfSight { within: u8 }
 type Misuse = advice_on_draft | picture_over_puzzle
 
@@ -50,6 +54,7 @@ const max_file_bytes = 64 * 1024 * 1024
 Command is cli.Cli
 Drawing is cli.Cli { out as "-o --out FILE" }
 Difficulty is cli.Cli { par as "--par N" }
+Naming is cli.Cli { title as "--title TEXT" }
 Search is cli.Cli { within as "--within N" }
 
 // An integer of any size means the book, and anything else names a file.
@@ -113,9 +118,10 @@ fn run(command: Command) {
     }
     :invent(seed, difficulty) =>
       io.write_stdout(puzzle_file.write(inventor.invent(seed, difficulty.par)))
-    :dare(puzzle, naps) => {
+    :dare(puzzle, naps, naming) => {
+      title = naming.title.map(typed => puzzle_file.read_title(typed.text()))
       played = open(puzzle, naps, allows_draft: true)
-      io.write_stdout(puzzle_file.write(dare.make(played)))
+      io.write_stdout(puzzle_file.write(dare.make(played, title)))
     }
   }
 }
@@ -129,6 +135,7 @@ fn main() -> u8 {
         io.report(code, "polite: {system.unquoted_line(words.complaint(mistake))}")
       }
       Fault(fault) => io.report(2, "polite: {system.unquoted_line(words.file_fault(fault))}")
+      BadTitle(title) => io.report(2, "polite: --title: {system.unquoted_line(title.problem)}")
       Unplayable(:already_won) => io.report(1, "polite: this puzzle is already won, before any nap")
       Unplayable(:no_finish) =>
         io.report(1, "polite: there's no way to finish within {puzzle_file.max_par} naps")

@@ -464,3 +464,35 @@ test "dare refuses a street that a friend couldn't play for" with scenarios {
     }
   })
 }
+
+test "dare replaces a file's title and wanted street, and drops its story" with scenarios {
+  naps = "out:mabel3 in:vega out:bess5 out:vega2 in:bess6"
+  stdout = """
+    title: Beat This: No. 2
+    line: 16 to 22
+    passengers: priya dot spike grace vega
+    shopkeepers: bess mabel
+    wanted: queen dentist, empty, empty, queen smithy
+
+    """
+  with_tool(() => {
+    write_file("old.txt", crowns)
+    expect run_command("dare old.txt {naps} --title 'Beat This: No. 2'") == CommandResult { stdout }
+    expect run_command("dare --title -Zzz- old.txt {naps}").stdout.starts_with("title: -Zzz-\n")
+  })
+}
+
+test "a title that breaks a file's rules exits with 2, whatever the naps" with scenarios {
+  (title, problem) = each(
+    ("A{"a".repeat(38)}h!", "it has 41 characters, and there's room for 40"),
+    ("", "a title can't be blank"),
+    (" \u{a0}", "a title can't be blank"),
+    ("a\tb", "a title can't have the unprintable U+0009"),
+    ("x\nshopkeepers: spike", "a title can't have the unprintable U+000A"),
+  )
+  with_tool(() => {
+    for naps in ["in:dot out:beau", "in:beau", ""] {
+      expect_error("dare 1 {naps} --title '{title}'", 2, "--title: {problem}")
+    }
+  })
+}

@@ -132,6 +132,19 @@ fn is_printable(letter: Char) -> Bool {
   not letter.is_unsafe_to_print() and unicode.category(letter) != :unassigned
 }
 
+pub data BadTitle { problem: Text }
+
+// Reads a title that isn't in a file, by the same rules.
+pub fn read_title(text: Str) -> Text {
+  value = unicode.trim(text)
+  if value.is_empty() { fail BadTitle { problem: "a title can't be blank" } }
+
+  read_prose(Entry { field: :title, line: 1, value }, max_title_length) catch fault {
+    :at(_, _, problem) = fault else panic("the title was given")
+    fail BadTitle { problem }
+  }
+}
+
 fn read_prose(entry: Entry, max_length: Size) -> Text {
   name = entry.field.name
   length = entry.value.char_count()
