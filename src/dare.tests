@@ -1,8 +1,7 @@
 import random
-import ./cast { Sign, present }
+import ./cast { Sign }
 import ./helpers { wander }
 import ./notation
-import ./solver
 
 // Each open shop today, by its house number.
 fn open_shops(played: Session) -> Map<Int, Sign> {

@@ -92,6 +92,9 @@ fn run(command: Command) {
   claim before io.save_or_print(_, _) { open returned _ }
   claim never uses files except [io.read, io.is_same_file, io.save_or_print]
 
+  // A dare saves no picture, and changes no file.
+  claim if command is :dare(_, _, _) { io.save_or_print never called }
+
   match command {
     :rules => io.write_stdout(words.how_to_play)
     :list => io.write_stdout(words.contents())
