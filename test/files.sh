@@ -39,7 +39,10 @@ done
 "$PROGRAM" invent 1 | "$PROGRAM" solve /dev/stdin | grep -q 'Fewest naps: 5'
 { cat draft.txt; yes '#'; } | head -c $((64 * 1024 * 1024)) > long.txt
 exits_with 0 play long.txt
+exits_with 0 dare long.txt in:bess6
+test "$(wc -l < told)" -eq 5
 echo >> long.txt
 exits_with 3 play long.txt
+exits_with 3 dare long.txt in:bess6
 exits_with 3 play /dev/zero
 exits_with 2 play "$PROGRAM"
