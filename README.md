@@ -3,7 +3,8 @@
 A puzzle game about dozing on tram passengers' shoulders and stranding them in other centuries.
 Your pillow opens a shop and founds a dynasty, whose heirs are new shoulders. Each of the nine
 puzzles asks for a particular present-day street, with you back home. The last one wants a Viking
-launderette beside an astronaut's pie shop. After those, write your own or have the game invent some.
+launderette beside an astronaut's pie shop. After those, write your own, have the game invent some,
+or dare a friend to make your street.
 
 ## Playing
 Build it with `stet build -o tmp/polite`, and then:
@@ -24,13 +25,13 @@ every century of the puzzle's line, in street.svg or the file after `-o`. Open i
 finish, they say which naps to take back. In the book's puzzles that takes under a second, or a
 few seconds at most with a high `--within`.
 
-The exit code is 1 for a nap or a puzzle that's refused or a search that finds nothing, 2 for a
-mistyped command or a fault in a puzzle file, and 3 if a file can't be read or output can't be
-written.
+The exit code is 1 for a nap, a puzzle or a dare that's refused or a search that finds nothing, 2
+for a mistyped command or a fault in a puzzle file or a title, and 3 if a file can't be read or
+output can't be written.
 
 ## Writing a puzzle
-`play`, `hint` and `solve` take a file's name in place of a number. Save this as gap.txt, and run
-`tmp/polite play gap.txt`:
+`play`, `hint`, `solve` and `dare` take a file's name in place of a number. Save this as gap.txt,
+and run `tmp/polite play gap.txt`:
 
     title: Mind the Gap
     story: Two tea rooms, and no shared wall.
@@ -53,8 +54,8 @@ The game works out the par. It refuses a puzzle that has no finish within 12 nap
 any nap.
 
 A file without `wanted` is a draft. You can `play` it, but it has no par, no win and no hints. So to
-make a puzzle, nap around in a draft until you're home and like the street, and write that street
-after `wanted`.
+make a puzzle, nap around in a draft until you're home and like the street, and have `dare` write
+the file.
 
 Par is worked out on every run, usually at once. With most of the cast and several early
 shopkeepers, it can take some seconds: the slowest file found takes about 10 to refuse. A hint may
@@ -68,6 +69,26 @@ or longer.
 
 The seed is 0 to 999999999, and the par is 4 to 10, or 5 if you leave it out. The same seed and par
 give the same file, so friends can race. To finish in par, you'll have to nap on an heir.
+
+## Daring a friend
+
+    tmp/polite dare 1 in:colin out:mabel out:colin2 --title 'Beat This' > dare.txt
+    tmp/polite play dare.txt
+
+`dare` takes a book number, a file or a draft, and naps as `play` does. It draws no picture, and
+prints a puzzle that wants the 21st century's street as those naps have left it:
+
+    title: Beat This
+    line: 18 to 21
+    passengers: beau mabel colin dot
+    wanted: commuter bathhouse, governess oracle
+
+Without `--title`, the title is the old one. Only a draft's story is kept, and nothing gives your
+naps away.
+
+A street is refused if nothing is open, or a shop is open beyond No. 6. So is one that your friend
+couldn't play for: the street that the puzzle begins with, or one that can't be made within 12 naps
+that end at home. Finding that out takes as long as working out a par.
 
 ## What's sure
 **Proved,** for any puzzle and any naps:
@@ -97,7 +118,11 @@ give the same file, so friends can race. To finish in par, you'll have to nap on
 - An invented puzzle can be finished in the par that you asked for and no fewer, and not in par
   without a nap on an heir. That holds because `invent` tries each candidate with proved searches,
   until one passes.
-- `play` saves no picture until all of its naps have been accepted.
+- A dare wants exactly the street that your naps made, with each shop at its own number. Its line,
+  passengers and shopkeepers are the old puzzle's, and it begins with the same trams and streets.
+- A dare can be finished within 12 naps, and isn't won before any. A street is refused for one of
+  the four reasons above only if that's so.
+- `play` saves no picture until all of its naps have been accepted, and `dare` changes no file.
 
 **Where the proofs stop:**
 - They cover calls that return. That the program never panics, and how long a search takes, aren't
@@ -115,6 +140,8 @@ give the same file, so friends can race. To finish in par, you'll have to nap on
   nine are written out, and read back as the same puzzles with the same pars.
 - That `invent` finds a puzzle promptly, gives the same one each time, and gives at least 80 streets
   for seeds 1 to 100. Those seeds' files are solved and played at every par.
+- A dare's title, story and printed file. Dares from generated games are written out, read back and
+  solved, and the friend's start and finish are compared with yours.
 - Reading naps, and the printed text. In generated games, each nap on offer is typed back in and
   compared with its forecast, and so are the hints and solutions for the first six puzzles.
 - The pictures. In generated games and after each solution, the SVG is read back by position: each
