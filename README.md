@@ -120,8 +120,8 @@ that end at home. Finding that out takes as long as working out a par.
   until one passes.
 - A dare wants exactly the street that your naps made, with each shop at its own number. Its line,
   passengers and shopkeepers are the old puzzle's, and it begins with the same trams and streets.
-- A dare can be finished within 12 naps, and isn't won before any. A street is refused for one of
-  the four reasons above only if that's so.
+- A dare can be finished within 12 naps, and isn't won before any. That's checked on every call, by
+  the proved solver. A street is refused for one of the four reasons above only if that's so.
 - `play` saves no picture until all of its naps have been accepted, and `dare` changes no file.
 
 **Where the proofs stop:**
