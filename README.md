@@ -100,11 +100,12 @@ that end at home. Finding that out takes as long as working out a par.
 - A nap on a fellow passenger, on a tram that runs, is forbidden exactly when someone you've moved
   would then never be born. Nobody you've moved is ever erased.
 - A nap changes no tram and no street before the earlier of its two centuries.
-- The open shops are kept by the founders, and by the heirs who haven't been carried off, and by
-  nobody else. Nobody keeps two.
-- An heir has the parent's lot, which is closed if they've been carried off, and free a century
-  later. Newcomers take the lowest numbers that are to let: a shopkeeper first, and then pillows in
-  the order of your naps.
+- The puzzle's shopkeepers, your pillows and the heirs who haven't been carried off each keep one
+  open shop. Nobody else keeps any.
+- An heir has the parent's lot. If the heir is carried off, the shop is closed, and the lot is free
+  a century later.
+- Newcomers take the lowest numbers that are to let: a shopkeeper first, and then pillows in the
+  order of your naps.
 - You've won exactly when you're home and each lot has the sign that's wanted there. A closed shop
   counts as an empty lot. A draft is never won.
 - The sign that's forecast for a nap is the one that the pillow, or their heir, then has today. No
@@ -121,14 +122,18 @@ that end at home. Finding that out takes as long as working out a par.
 - A dare wants exactly the street that your naps made, with each shop at its own number. Its line,
   passengers and shopkeepers are the old puzzle's, and it begins with the same trams and streets.
 - A dare can be finished within 12 naps, and isn't won before any. That's checked on every call, by
-  the proved solver. A street is refused for one of the four reasons above only if that's so.
+  the proved solver.
+- `dare` refuses your street only if nothing is open, a shop is open beyond No. 6, the puzzle begins
+  with it, or nobody could make it and be home within 12 naps.
 - `play` saves no picture until all of its naps have been accepted, and `dare` changes no file.
 
 **Where the proofs stop:**
-- They cover calls that return. That the program never panics, and how long a search takes, aren't
-  proved.
-- They end at the answers of the rules and the solver. Passing them what you typed, and putting
-  their answers in words and pictures, are only tested.
+- They don't say that the game never crashes, or how long a search takes.
+- They cover a puzzle as the game holds it, and not the text of its file. That `dare` and `invent`
+  print the puzzle that they made, and that your friend's game reads the same one back, is only
+  tested.
+- Handing what you typed to the rules and the solver, and putting their answers in words and
+  pictures, are only tested.
 
 **Only tested:**
 - The book's puzzles can be finished, in their pars. The solver's naps for all nine are played through.
