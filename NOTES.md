@@ -1,7 +1,7 @@
 # Notes
 
 ## Open questions
-- **Should `dare` print a puzzle that the game would refuse?** The ticket refuses only a street with nothing open, or with a shop beyond No. 6. But naps can also leave a street that nobody can make and be home within 12 naps (`dare 1 in:dot`), or the one that the puzzle began with (`dare 4`). Rule 5 says that every puzzle can be finished in its par, and a friend couldn't even open these. So `dare` refuses them too, and exits with 1.
+None.
 
 ## Rules that must always hold
 1. I wake as many centuries away as the shoulder is soft, forward on an outbound tram and back on an inbound one, and my pillow comes too.
@@ -38,7 +38,7 @@
 - A puzzle is judged before any nap is read: first its file's rules, then whether it's a draft, already won or has no finish.
 - A puzzle file is UTF-8, and may have a byte-order mark and CR LF line ends. Other bytes break the rules (exit code 2), except in a comment. A `#` later in a line is just text.
 - A file of over 64 MiB can't be read (exit code 3).
-- Characters are Unicode code points, so an accent that's typed separately counts as one more. Control characters (tabs too), line separators, marks that change the direction of text and unassigned code points aren't printable.
+- Characters are Unicode code points, so an accent that's typed separately counts as one more. Control characters (tabs too), line separators, marks that change the direction of text, unassigned code points and the private-use characters U+10FE80 to U+10FEFF aren't printable.
 - Only one fault in a file is reported. Someone who is named twice, even once as a passenger and once as a shopkeeper, is reported at the later place. Someone whose century is off the line is reported where they're named.
 - `wanted` may ask for a shop of someone who isn't in the puzzle. That breaks no rule of the file, but there's no way to finish.
 - A title is drawn in neon capitals if the neon alphabet has all of its characters, and otherwise in plain lettering.
