@@ -1,6 +1,7 @@
 #!/usr/bin/env python3
 """Opens the built program's pictures in Chromium, and measures what a player would see."""
-import json, os, pathlib, shutil, signal, subprocess, sys
+import base64, json, os, pathlib, shutil, signal, struct, subprocess, sys, zlib
+from types import SimpleNamespace
 
 
 class Browser:
@@ -63,10 +64,78 @@ class Browser:
               .map(panel => panel.height.baseVal.value * panel.getScreenCTM().d)
         """)
 
+    def view(self):
+        """The picture's edges, and the size of the window without its scroll bars."""
+        return SimpleNamespace(**self.evaluate("""{
+            const picture = document.querySelector(':root > rect').getBoundingClientRect();
+            const {left, top, right, bottom} = picture;
+            ({left, top, right, bottom, width: visualViewport.width, height: visualViewport.height})
+        }"""))
+
+    def scroll_to_end(self):
+        # A script can scroll what a player can't, so check that nothing forbids it.
+        overflow = self.evaluate("getComputedStyle(document.documentElement).overflow")
+        assert "hidden" not in overflow and "clip" not in overflow, overflow
+        self.evaluate("scrollTo(1e6, 1e6)")
+
+    def colour_at(self, x, y):
+        clip = {"x": x, "y": y, "width": 1, "height": 1, "scale": 1}
+        png = base64.b64decode(self.call("Page.captureScreenshot", clip=clip)["data"])
+        at, packed = 8, b""
+        while at < len(png):
+            size, kind = struct.unpack_from(">I4s", png, at)
+            if kind == b"IDAT":
+                packed += png[at + 8 : at + 8 + size]
+            at += 12 + size
+        return tuple(zlib.decompress(packed)[1:4])
+
 
 def polite(*args):
     command = [os.environ["PROGRAM"], *args]
     return subprocess.run(command, check=True, capture_output=True, text=True).stdout
+
+
+def pictures():
+    """Draws the book, the shortest line, and the longest line with every length of street."""
+    for number in range(1, len(polite("list").splitlines()) + 1):
+        polite("play", f"{number}", "-o", f"book{number}.svg")
+        yield f"book{number}.svg"
+
+    names = [row.split()[0] for row in polite("cast").splitlines()[1:]]
+    drafts = {"stop": "line: 21 to 21\npassengers: dot"}
+    for count in range(5, len(names)):
+        people = f"shopkeepers: {' '.join(names[:count])}\npassengers: {names[count]}"
+        drafts[f"lots{count}"] = f"line: 11 to 23\n{people}"
+
+    for name, fields in drafts.items():
+        pathlib.Path(name).write_text(f"title: T\n{fields}\n")
+        polite("play", name, "-o", f"{name}.svg")
+        yield f"{name}.svg"
+
+
+def faults(browser, window_width):
+    """Says what's wrong with the picture that has just opened. Edges may be a pixel out."""
+    view = browser.view()
+    century = min(browser.century_heights())
+    if abs(view.left) > 1 or view.right < view.width - 1:
+        yield "it doesn't fill the window's width"
+    if abs(view.top) > 1:
+        yield "it doesn't begin at the top"
+    if window_width >= 1280 and century < 300:
+        yield "a century is under 300 pixels tall"
+
+    # How tall a century would be if the street just fitted this window, or one of 1280 pixels.
+    room = view.width + max(1280 - window_width, 0)
+    if view.right > view.width + 1 and century * room / (view.right - view.left) > 301:
+        yield "it scrolls sideways, though the street isn't too long"
+
+    if view.bottom < view.height - 1 and max(browser.colour_at(0, view.height - 1)) > 40:
+        yield "the margin isn't dark"
+
+    browser.scroll_to_end()
+    view = browser.view()
+    if view.right > view.width + 1 or view.bottom > view.height + 1:
+        yield "scrolling doesn't reach all of it"
 
 
 chromium = shutil.which("chromium")
@@ -79,3 +148,12 @@ with Browser(chromium) as browser:
     polite("play", "9", *polite("solve", "9").splitlines()[-1].split())
     browser.open("street.svg", 1920, 1080)
     assert min(browser.century_heights()) >= 300, browser.century_heights()
+
+    windows = [(1280, 720), (1366, 768), (1920, 1080), (3840, 1080), (1280, 2400), (800, 600)]
+    found = []
+    for picture in pictures():
+        for width, height in windows:
+            browser.open(picture, width, height)
+            found += [f"{picture} at {width}x{height}: {each}" for each in faults(browser, width)]
+
+    assert not found, "\n".join(found)
