@@ -18,6 +18,7 @@ None.
 12. An invented puzzle has exactly the par that I asked for, and can't be finished in par without a nap on an heir. The same seed and par give the same file.
 13. A dare wants exactly the street that my naps made, with each shop at its own number.
 14. My friend begins a dare with the same trams and streets that I began with.
+15. Every picture opens large enough to read, and all of it can be reached by scrolling.
 
 ## Other rules
 - Home is the 21st century. Each puzzle's line covers some of the 11th to the 23rd, and "every century" means those.
@@ -33,6 +34,7 @@ None.
 - The solver takes back as few naps as it can to bring a finish within its limit. A longer finish may exist from where you are.
 - The solver gives up only if no position that you've been in has a finish within its limit.
 - A sign that the puzzle began with, and that your naps have changed, is drawn crossed out under the window.
+- In a window under 1280 pixels wide, a street of up to seven lots shrinks to fit. A longer one keeps its centuries 300 pixels tall, and scrolls sideways.
 - `-o /dev/stdout` prints the picture and then the position.
 - An integer always means the book, however large or negative. A file named 7 is `./7`.
 - A puzzle is judged before any nap is read: first its file's rules, then whether it's a draft, already won or has no finish.

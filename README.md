@@ -19,7 +19,9 @@ Build it with `stet build -o tmp/polite`, and then:
     tmp/polite solve 9                    # the fewest naps
 
 Nothing is saved between runs, so give all of your naps each time. `play` draws the rainy street in
-every century of the puzzle's line, in street.svg or the file after `-o`. Open it in a browser.
+every century of the puzzle's line, in street.svg or the file after `-o`. Open it in a browser,
+where it fills the window's width and scrolls down. In a window that's 1280 pixels wide or more,
+each century is at least 300 pixels tall, and a street that's too long for that scrolls sideways.
 
 `hint` and `solve` look 12 naps ahead, or as many as `--within N` says, up to 255. If they find no
 finish, they say which naps to take back. In the book's puzzles that takes under a second, or a
@@ -153,6 +155,9 @@ that end at home. Finding that out takes as long as working out a par.
   century's signs at their house numbers, the crossed-out signs, the goal and the trams. So are
   drafts, and titles in plain lettering. How the scenery, the emblems and the letters' shapes look
   isn't tested.
+- How a picture opens: its size, its scrolling and its dark margin. The book's pictures, and streets
+  of 5 to 14 lots, are measured in Chromium at six window sizes. No other browser is tried, and the
+  test is skipped where there's no Chromium.
 
 **Checked as it runs:** a puzzle's people all belong to its line, and the rules judge each of the
 solver's naps as they do yours.

@@ -14,6 +14,10 @@ const panel_height = 450
 const stop_width = 240  // The tram stop, to the left of No. 1.
 const min_lots = 5
 
+// In a window that's 1280 pixels wide or more, each century is at least 300 pixels tall.
+const min_window_pixels = 1280 - 20  // A scroll bar takes some of it.
+const min_panel_pixels = 300
+
 pub fn draw(played: Session) -> Text {
   puzzle = played.game.puzzle
   lot_count = max(street.lots(played.game, puzzle.last).size, max(puzzle.goal.size, min_lots))
@@ -32,7 +36,7 @@ pub fn draw(played: Session) -> Text {
   }
 
   document: Html = """
-    <svg xmlns='http://www.w3.org/2000/svg' viewBox='0 0 {width} {top}' font-family='Verdana, DejaVu Sans, sans-serif' text-anchor='middle' stroke-linecap='round' stroke-linejoin='round'>
+    <svg xmlns='http://www.w3.org/2000/svg' viewBox='0 0 {width} {top}' style='width: 100%; min-width: {min_pixels(width)}px; height: auto; background: #07060f; color-scheme: dark' font-family='Verdana, DejaVu Sans, sans-serif' text-anchor='middle' stroke-linecap='round' stroke-linejoin='round'>
     <title>Too Polite to Move: {played.page.title}</title>
     <defs>{neon.definitions()}{scenery.definitions}</defs>
     <rect width='{width}' height='{top}' fill='#07060f'/>
@@ -40,6 +44,14 @@ pub fn draw(played: Session) -> Text {
 
     """
   document.xml()
+}
+
+// How narrow a browser may show the picture. It's 0 unless the street is long enough to scroll
+// sideways, so that any other fits even a small window.
+fn min_pixels(width: Int) -> Int {
+  // Going just over leaves room for the browser's rounding.
+  readable = width * min_panel_pixels / panel_height + 1
+  if readable > min_window_pixels { readable } else { 0 }
 }
 
 fn lot_at(lots: [Lot], at: Size) -> Lot {
