@@ -50,9 +50,12 @@ class Browser:
         assert "exceptionDetails" not in reply, reply
         return reply["result"].get("value")
 
-    def open(self, picture, width, height):
+    def resize(self, width, height):
         size = {"width": width, "height": height, "deviceScaleFactor": 1, "mobile": False}
-        self.call("Emulation.setDeviceMetricsOverride", **size)
+        # Painting it small saves time, and doesn't change the layout.
+        self.call("Emulation.setDeviceMetricsOverride", scale=0.1, dontSetVisibleSize=True, **size)
+
+    def open(self, picture):
         self.events.clear()
         self.call("Page.navigate", url=pathlib.Path(picture).resolve().as_uri())
         while "Page.loadEventFired" not in self.events:
@@ -114,7 +117,7 @@ def pictures():
 
 
 def faults(browser, window_width):
-    """Says what's wrong with the picture that has just opened. Edges may be a pixel out."""
+    """Says what's wrong with the open picture. Edges may be a pixel out."""
     view = browser.view()
     century = min(browser.century_heights())
     if abs(view.left) > 1 or view.right < view.width - 1:
@@ -136,6 +139,7 @@ def faults(browser, window_width):
     view = browser.view()
     if view.right > view.width + 1 or view.bottom > view.height + 1:
         yield "scrolling doesn't reach all of it"
+    browser.evaluate("scrollTo(0, 0)")
 
 
 chromium = shutil.which("chromium")
@@ -146,14 +150,16 @@ if not chromium:
 signal.alarm(300)  # A browser that hangs fails the test.
 with Browser(chromium) as browser:
     polite("play", "9", *polite("solve", "9").splitlines()[-1].split())
-    browser.open("street.svg", 1920, 1080)
+    browser.resize(1920, 1080)
+    browser.open("street.svg")
     assert min(browser.century_heights()) >= 300, browser.century_heights()
 
     windows = [(1280, 720), (1366, 768), (1920, 1080), (3840, 1080), (1280, 2400), (800, 600)]
     found = []
     for picture in pictures():
+        browser.open(picture)
         for width, height in windows:
-            browser.open(picture, width, height)
+            browser.resize(width, height)
             found += [f"{picture} at {width}x{height}: {each}" for each in faults(browser, width)]
 
     assert not found, "\n".join(found)
