@@ -75,6 +75,13 @@ class Browser:
             ({left, top, right, bottom, width: visualViewport.width, height: visualViewport.height})
         }"""))
 
+    def title_edges(self):
+        """The left and right edges of each line of the title."""
+        return self.evaluate("""
+            [...document.querySelectorAll('[aria-label="Too Polite to Move"], [aria-label*="so far"]')]
+              .map(line => line.getBoundingClientRect()).flatMap(box => [box.left, box.right])
+        """)
+
     def scroll_to_end(self):
         # A script can scroll what a player can't, so check that nothing forbids it.
         overflow = self.evaluate("getComputedStyle(document.documentElement).overflow")
@@ -111,7 +118,7 @@ def pictures():
         drafts[f"lots{count}"] = f"line: 11 to 23\n{people}"
 
     for name, fields in drafts.items():
-        pathlib.Path(name).write_text(f"title: T\n{fields}\n")
+        pathlib.Path(name).write_text(f"title: {'W' * 40}\n{fields}\n")
         polite("play", name, "-o", f"{name}.svg")
         yield f"{name}.svg"
 
@@ -124,6 +131,9 @@ def faults(browser, window_width):
         yield "it doesn't fill the window's width"
     if abs(view.top) > 1:
         yield "it doesn't begin at the top"
+    title = browser.title_edges()
+    if min(title) < 0 or (window_width >= 1280 and max(title) > view.width):
+        yield "its title is out of sight"
     if window_width >= 1280 and century < 300:
         yield "a century is under 300 pixels tall"
 

@@ -21,9 +21,9 @@ const min_panel_pixels = 300
 pub fn draw(played: Session) -> Text {
   puzzle = played.game.puzzle
   lot_count = max(street.lots(played.game, puzzle.last).size, max(puzzle.goal.size, min_lots))
-  width = stop_width + lot_count * shopfront.width + 20
+  width = width_of(lot_count)
 
-  var panels: List<Html> = [banners.title(played, width)], top = banners.title_height
+  var panels: List<Html> = [title(played, width)], top = banners.title_height
   for century in puzzle.first..=puzzle.last {
     panels.push(
       "<svg id='century{century}' y='{top}' width='{width}' height='{panel_height}'>{panel(played, century, lot_count, width)}</svg>\n"
@@ -46,12 +46,25 @@ pub fn draw(played: Session) -> Text {
   document.xml()
 }
 
+fn width_of(lot_count: Size) -> Int { stop_width + lot_count * shopfront.width + 20 }
+
 // How narrow a browser may show the picture. It's 0 unless the street is long enough to scroll
 // sideways, so that any other fits even a small window.
 fn min_pixels(width: Int) -> Int {
   // Going just over leaves room for the browser's rounding.
   readable = width * min_panel_pixels / panel_height + 1
   if readable > min_window_pixels { readable } else { 0 }
+}
+
+// The middle of a street that scrolls sideways may be out of sight, so its title slides left to the
+// middle of the window. In this transform, a px is one of the picture's own units.
+fn title(played: Session, width: Int) -> Html {
+  banner = banners.title(played, width)
+  if min_pixels(width) == 0 { return banner }
+
+  half_window = 50 * panel_height / min_panel_pixels
+  half_narrowest = width_of(min_lots) / 2  // Any title fits the narrowest picture.
+  "<g style='transform: translateX(min(0px, max({half_window}vw, {half_narrowest}px) - {width / 2}px))'>{banner}</g>"
 }
 
 fn lot_at(lots: [Lot], at: Size) -> Lot {
