@@ -496,3 +496,27 @@ test "a title that breaks a file's rules exits with 2, whatever the naps" with s
     }
   })
 }
+
+const again = """
+  title: There and Back Again
+  line: 18 to 21
+  passengers: beau mabel colin dot
+  wanted: tourist music hall, dandy barber
+
+  """
+
+const slow_warning =
+  "Looking more than 12 naps ahead can take minutes or longer. Ctrl-C stops it.\n"
+
+test "a long search in a file comes with a warning, and the same advice" with scenarios {
+  with_tool(() => {
+    write_file("again.txt", again)
+    expect run_command("hint again.txt in:colin --within 13") == CommandResult {
+      stdout: "There's no way to finish from here within 13 naps. Take back in:colin.\nTry in:dot, to the 18th, for a tourist music hall today. You can finish in 2 naps, counting that one.\n",
+      stderr: slow_warning,
+    }
+
+    expect run_command("solve again.txt --within 255")
+      == CommandResult { stdout: "Fewest naps: 2\nin:dot out:beau\n", stderr: slow_warning }
+  })
+}
