@@ -95,6 +95,11 @@ fn run(command: Command) {
   // A dare saves no picture, and changes no file.
   claim if command is :dare(_, _, _) { io.save_or_print never called }
 
+  // A search of a file that looks more than 12 naps ahead never begins in silence.
+  claim before solver.advise(_, _, max_naps) {
+    if io.read called and max_naps > 12 { Log.line called }
+  }
+
   match command {
     :rules => io.write_stdout(words.how_to_play)
     :list => io.write_stdout(words.contents())

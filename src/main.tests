@@ -520,3 +520,31 @@ test "a long search in a file comes with a warning, and the same advice" with sc
       == CommandResult { stdout: "Fewest naps: 2\nin:dot out:beau\n", stderr: slow_warning }
   })
 }
+
+test "only a search of a file, more than 12 naps ahead, is warned of" with scenarios {
+  (command, within) = (each("hint", "solve"), each(0, 12, 13, 255))
+  with_tool(() => {
+    write_file("again.txt", again)
+    write_file("draft.txt", again.cut_text("wanted").0)
+    write_file("hopeless.txt", again.replace("dandy barber", "robot barber"))
+    write_file("faulty.txt", again.replace("barber", "bakery"))
+
+    // The file has the book's first puzzle. These naps are none, a win, and two to take back.
+    for naps in ["", "in:dot out:beau", "in:colin out:mabel"] {
+      in_book = run_command("{command} 1 {naps} --within {within}")
+      expect not in_book.stderr.contains("minutes")
+
+      stderr = if within > 12 { slow_warning + in_book.stderr } else { in_book.stderr }
+      expect run_command("{command} again.txt {naps} --within {within}")
+        == CommandResult { ..in_book, stderr }
+    }
+
+    for refused in [
+      "again.txt in:beau", "again.txt zzz", "draft.txt", "hopeless.txt", "faulty.txt", "absent.txt",
+    ] {
+      told = run_command("{command} {refused} --within {within}")
+      expect told.exit_code != 0 and told.stderr.lines().size == 1
+      expect told == run_command("{command} {refused}")
+    }
+  })
+}
