@@ -62,7 +62,10 @@ the file.
 Par is worked out on every run, usually at once. With most of the cast and several early
 shopkeepers, it can take some seconds: the slowest file found takes about 10 to refuse. A hint may
 search that much for each nap that it takes back, and with a high `--within` it can take minutes
-or longer.
+or longer. There's no time limit, so when the puzzle is a file and `--within` is above 12, `hint` and
+`solve` say this on standard error before they begin that search:
+
+    Looking more than 12 naps ahead can take minutes or longer. Ctrl-C stops it.
 
 ## Inventing a puzzle
 
@@ -128,6 +131,8 @@ that end at home. Finding that out takes as long as working out a par.
 - `dare` refuses your street only if nothing is open, a shop is open beyond No. 6, the puzzle begins
   with it, or nobody could make it and be home within 12 naps.
 - `play` saves no picture until all of its naps have been accepted, and `dare` changes no file.
+- `hint` and `solve` say something on standard error before they look more than 12 naps ahead in a
+  file's puzzle. The warning's words, and that it comes once and at no other time, are only tested.
 
 **Where the proofs stop:**
 - They don't say that the game never crashes, or how long a search takes.

@@ -83,6 +83,11 @@ fn open(puzzle: cli.Setting, naps: [Text], allows_draft: Bool) -> Session {
 }
 
 fn advise(played: Session, search: Search) -> solver.Advice {
+  // The book's puzzles are quick at any limit.
+  if played.number is none and search.within > 12 {
+    Log.line("Looking more than 12 naps ahead can take minutes or longer. Ctrl-C stops it.")
+  }
+
   solver.advise(played.start(), played.naps, search.within)
     else fail OutOfSight { within: search.within }
 }
