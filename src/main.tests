@@ -548,3 +548,102 @@ test "only a search of a file, more than 12 naps ahead, is warned of" with scena
     }
   })
 }
+
+const no_first_nap = "There's no first nap to take. Change the draft's passengers or its line.\n"
+
+fn expect_play(draft: Str, naps: Str, stdout: Str) {
+  with_tool(() => {
+    write_file("draft.txt", draft)
+    expect run_command("play draft.txt {naps}")
+      == CommandResult { stdout, stderr: "The picture is in street.svg\n" }
+    expect read_file("street.svg") is not none
+  })
+}
+
+test "a draft with nobody on today's tram has no first nap" with scenarios {
+  expect_play(
+    "title: T\nline: 18 to 21\npassengers: beau mabel\n",
+    "",
+    """
+      T
+
+      Century   Shoulders on the tram (centuries of sleep), and the street
+        18th      Beau (3)
+        19th      Mabel (1)
+        20th      nobody
+        21st YOU  nobody
+
+      You're in the 21st century.
+      {no_first_nap}
+      """,
+  )
+}
+
+test "a draft with only one stop has no first nap" with scenarios {
+  expect_play(
+    "title: One Stop\nline: 21 to 21\npassengers: dot\nshopkeepers: colin\n",
+    "",
+    """
+      One Stop
+
+      Century   Shoulders on the tram (centuries of sleep), and the street
+        21st YOU  Dot (3)
+                  [1 commuter launderette]
+
+      You're in the 21st century.
+      Dot, a tourist in fleece:
+        in:dot       no tram: this is the end of the line
+        out:dot      no tram: this is the end of the line
+      {no_first_nap}
+      """,
+  )
+}
+
+test "a draft's first nap may be on an heir" with scenarios {
+  expect_play(
+    "title: Heir Only\nline: 19 to 21\npassengers: spike\nshopkeepers: mabel\n",
+    "",
+    """
+      Heir Only
+
+      Century   Shoulders on the tram (centuries of sleep), and the street
+        19th      nobody
+                  [1 governess tea room]
+        20th      Spike (1), Mabel II (3)
+                  [1 governess oracle]
+        21st YOU  Mabel III (2)
+                  [1 governess bookie]
+
+      You're in the 21st century.
+      Mabel III, a governess in tweed:
+        in:mabel3    to the 19th, for a governess music hall today
+        out:mabel3   no tram: this is the end of the line
+
+      """,
+  )
+}
+
+test "at a dead end after one nap, that nap is to be taken back" with scenarios {
+  expect_play(
+    "title: Closing Time\nline: 18 to 21\npassengers: beau spike colin\n",
+    "in:colin",
+    """
+      Closing Time
+
+      Nap 1: Colin, too polite to move, is left in the 19th century and opens a commuter launderette.
+
+      Century   Shoulders on the tram (centuries of sleep), and the street
+        18th      Beau (3)
+        19th YOU  nobody
+                  [1 commuter launderette]
+        20th      Spike (1), Colin II (3)
+                  [1 commuter bathhouse]
+        21st      Colin III (2)
+                  [1 commuter tea room]
+
+      You're in the 19th century.
+      There's no shoulder left to sleep on. Take back a nap.
+
+      """,
+  )
+}
