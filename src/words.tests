@@ -1,5 +1,6 @@
 // These read what's printed, do as it says, and look at what comes of it.
-import ./helpers { draft, nap_on, wander }
+import ./helpers { draft, nap_on, wander, wander_from }
+import ./rules { Puzzle }
 
 // What the last nap did, in a forecast's words, going by the street alone.
 fn outcome(played: Session) -> Text {
@@ -35,6 +36,37 @@ test "each nap on offer does what's printed beside it" (puzzle: u8, choices: Lis
 
   expect offered.sorted() == played.game.allowed_naps().map(notation.write).sorted()
   expect told.ends_with("Take back a nap.\n") == offered.is_empty()
+}
+
+// A draft of these people, on the shortest line that has room for them.
+fn draft_of(passenger: Family, others: [(Family, Bool)]) -> Session {
+  var passengers: List<Family> = [passenger], shopkeepers = List<Family>()
+  for (family, keeps_shop) in others {
+    if passengers.has(family) or shopkeepers.has(family) { continue }
+    if keeps_shop { shopkeepers.push(family) } else { passengers.push(family) }
+  }
+
+  var first: Century = present, last: Century = present
+  for family in passengers + shopkeepers {
+    first = min(first, family.century)
+    last = max(last, family.century)
+  }
+
+  puzzle = Puzzle { first, last, passengers, shopkeepers }
+  Session.of_page(book.Page { ..draft, puzzle }, [])
+}
+
+test "in any draft, a player who's stuck is told to do something that can be done" (
+  passenger: Family,
+  others: List<(Family, Bool)>,
+  choices: List<u8>,
+) {
+  played = wander_from(draft_of(passenger, others), choices)
+  told = position(played)
+  is_stuck = played.game.allowed_naps().is_empty()
+  expect told.lower_ascii().contains("take back") == (is_stuck and played.naps.size > 0)
+  expect told.ends_with("Change the draft's passengers or its line.\n")
+    == (is_stuck and played.naps.size == 0)
 }
 
 test "a forecast may be for an heir's second start, or for no shop at all" {
