@@ -19,6 +19,7 @@ None.
 13. A dare wants exactly the street that my naps made, with each shop at its own number.
 14. My friend begins a dare with the same trams and streets that I began with.
 15. Every picture opens large enough to read, and all of it can be reached by scrolling.
+16. I'm never told to take back a nap that I haven't taken.
 
 ## Other rules
 - Home is the 21st century. Each puzzle's line covers some of the 11th to the 23rd, and "every century" means those.
@@ -43,6 +44,7 @@ None.
 - Characters are Unicode code points, so an accent that's typed separately counts as one more. Control characters (tabs too), line separators, marks that change the direction of text, unassigned code points and the private-use characters U+10FE80 to U+10FEFF aren't printable.
 - Only one fault in a file is reported. Someone who is named twice, even once as a passenger and once as a shopkeeper, is reported at the later place. Someone whose century is off the line is reported where they're named.
 - `wanted` may ask for a shop of someone who isn't in the puzzle. That breaks no rule of the file, but there's no way to finish.
+- A draft with no first nap can still be played and drawn. `play` says to change its passengers or its line, and exits with 0.
 - A title is drawn in neon capitals if the neon alphabet has all of its characters, and otherwise in plain lettering.
 - `play` won't save the picture over the puzzle's own file, and exits with 2.
 - At each par, seeds 1 to 100 invent at least 80 different wanted streets.

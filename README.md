@@ -155,7 +155,8 @@ that end at home. Finding that out takes as long as working out a par.
 - A dare's title, story and printed file. Dares from generated games are written out, read back and
   solved, and the friend's start and finish are compared with yours.
 - Reading naps, and the printed text. In generated games, each nap on offer is typed back in and
-  compared with its forecast, and so are the hints and solutions for the first six puzzles.
+  compared with its forecast, and so are the hints and solutions for the first six puzzles. In
+  generated drafts, you're told to take a nap back only if you've taken one.
 - The pictures. In generated games and after each solution, the SVG is read back by position: each
   century's signs at their house numbers, the crossed-out signs, the goal and the trams. So are
   drafts, and titles in plain lettering. How the scenery, the emblems and the letters' shapes look

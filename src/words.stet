@@ -165,7 +165,12 @@ fn prospects(played: Session) -> Text {
   }
 
   if game.allowed_naps().is_empty() {
-    lines.add("There's no shoulder left to sleep on. Take back a nap.\n")
+    if played.naps.is_empty() {
+      // Only a draft can begin like this, since any other puzzle has a finish.
+      lines.add("There's no first nap to take. Change the draft's passengers or its line.\n")
+    } else {
+      lines.add("There's no shoulder left to sleep on. Take back a nap.\n")
+    }
   }
 
   lines
