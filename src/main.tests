@@ -497,6 +497,17 @@ test "a title that breaks a file's rules exits with 2, whatever the naps" with s
   })
 }
 
+test "a title in Latin-1 is refused for not being UTF-8" with scenarios {
+  title = system.decode_file_name(['C', 'a', 'f', 0xe9])
+  with_tool(() => {
+    expect_error(
+      "dare 1 in:colin out:mabel out:colin2 --title {title}",
+      2,
+      "--title: a title has to be UTF-8",
+    )
+  })
+}
+
 const again = """
   title: There and Back Again
   line: 18 to 21

@@ -20,4 +20,4 @@ code=0
 "$PROGRAM" dare old.txt $naps --title "$(printf 'caf\351')" > told 2> log || code=$?
 test "$code" = 2
 test ! -s told
-grep -q title log
+test "$(cat log)" = 'polite: --title: a title has to be UTF-8'
