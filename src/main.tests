@@ -1,4 +1,5 @@
 // These tests run the real main on a simulated machine.
+import shlex
 import server/scenarios { CommandResult, read_file, run_command, write_file }
 
 fn with_tool(scene: fn()) { scenarios.run(main, autostart: false, scene) }
@@ -505,6 +506,25 @@ test "a title in Latin-1 is refused for not being UTF-8" with scenarios {
       2,
       "--title: a title has to be UTF-8",
     )
+  })
+}
+
+test "whatever bytes a title has, it's only blamed for what was typed" (start: Text, rest: List<u8>)
+    with scenarios {
+  typed = concat([start, rest]).filter(byte => byte != 0)  // No argument can hold a zero byte.
+  option = shlex.join(["--title", system.decode_file_name(typed)])
+  with_tool(() => {
+    told = run_command("dare 1 in:dot out:beau {option}")
+    text = typed.utf8() else {
+      expect told
+        == CommandResult { exit_code: 2, stderr: "polite: --title: a title has to be UTF-8\n" }
+      return
+    }
+
+    expect not told.stderr.contains("UTF-8")
+    if told.stderr.trim().cut_text("U+").1 is some(code) {
+      expect text.char_list().any(letter => Int(letter).hex(4).upper_ascii() == code)
+    }
   })
 }
 
