@@ -49,4 +49,4 @@ None.
 - `play` won't save the picture over the puzzle's own file, and exits with 2.
 - At each par, seeds 1 to 100 invent at least 80 different wanted streets.
 - You needn't be home to dare a friend, and may have taken any number of naps, so long as some 12 or fewer make the same street and end at home.
-- `--title` loses the white space at its ends, as a file's title does, and can't be blank. It's judged before the puzzle and the naps.
+- `--title` loses the white space at its ends, as a file's title does, and can't be blank. It's judged before the puzzle and the naps. One that isn't UTF-8 is refused for that (exit code 2), whatever else is wrong with it.

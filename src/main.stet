@@ -132,7 +132,7 @@ fn run(command: Command) {
     :invent(seed, difficulty) =>
       io.write_stdout(puzzle_file.write(inventor.invent(seed, difficulty.par)))
     :dare(puzzle, naps, naming) => {
-      title = naming.title.map(typed => puzzle_file.read_title(typed.text()))
+      title = naming.title.map(typed => puzzle_file.read_title(system.raw_name_bytes(typed.text())))
       played = open(puzzle, naps, allows_draft: true)
       io.write_stdout(puzzle_file.write(dare.make(played, title)))
     }

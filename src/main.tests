@@ -490,6 +490,11 @@ test "a title that breaks a file's rules exits with 2, whatever the naps" with s
     (" \u{a0}", "a title can't be blank"),
     ("a\tb", "a title can't have the unprintable U+0009"),
     ("x\nshopkeepers: spike", "a title can't have the unprintable U+000A"),
+    // These two are UTF-8, though the command line would hold the bytes of an é in the same way.
+    (
+      system.decode_file_name("\u{10fec3}\u{10fea9}"),
+      "a title can't have the unprintable U+10FEC3",
+    ),
   )
   with_tool(() => {
     for naps in ["in:dot out:beau", "in:beau", ""] {

@@ -135,7 +135,8 @@ fn is_printable(letter: Char) -> Bool {
 pub data BadTitle { problem: Text }
 
 // Reads a title that isn't in a file, by the same rules.
-pub fn read_title(text: Str) -> Text {
+pub fn read_title(typed: [u8]) -> Text {
+  text = typed.utf8() else fail BadTitle { problem: "a title has to be UTF-8" }
   value = unicode.trim(text)
   if value.is_empty() { fail BadTitle { problem: "a title can't be blank" } }
 
