@@ -35,7 +35,8 @@ None.
 - The solver takes back as few naps as it can to bring a finish within its limit. A longer finish may exist from where you are.
 - The solver gives up only if no position that you've been in has a finish within its limit.
 - A sign that the puzzle began with, and that your naps have changed, is drawn crossed out under the window.
-- In a window under 1280 pixels wide, a street of up to seven lots shrinks to fit. A longer one keeps its centuries 300 pixels tall, and scrolls sideways. Its title then opens in the middle of the window, and not of the street.
+- In a window under 1280 pixels wide, a street of up to seven lots shrinks to fit. A longer one keeps its centuries 300 pixels tall, and scrolls sideways.
+- When a street scrolls sideways, its title slides left of the street's middle, so that it's in sight as the picture opens.
 - `-o /dev/stdout` prints the picture and then the position.
 - An integer always means the book, however large or negative. A file named 7 is `./7`.
 - A puzzle is judged before any nap is read: first its file's rules, then whether it's a draft, already won or has no finish.

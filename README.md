@@ -62,8 +62,8 @@ the file.
 Par is worked out on every run, usually at once. With most of the cast and several early
 shopkeepers, it can take some seconds: the slowest file found takes about 10 to refuse. A hint may
 search that much for each nap that it takes back, and with a high `--within` it can take minutes
-or longer. There's no time limit, so when the puzzle is a file and `--within` is above 12, `hint` and
-`solve` say this on standard error before they begin that search:
+or longer. There's no time limit, so when the puzzle is a file and `--within` is above 12, `hint`
+and `solve` say this on standard error before they begin that search:
 
     Looking more than 12 naps ahead can take minutes or longer. Ctrl-C stops it.
 
