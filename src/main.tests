@@ -2,7 +2,21 @@
 import shlex
 import server/scenarios { CommandResult, read_file, run_command, write_file }
 
-fn with_tool(scene: fn()) { scenarios.run(main, autostart: false, scene) }
+pub fn with_tool(scene: fn()) { scenarios.run(main, autostart: false, scene) }
+
+pub fn expect_error(command: Str, exit_code: u8, message: Str) {
+  expect run_command(command) == CommandResult { exit_code, stderr: "polite: {message}\n" }
+}
+
+pub const crowns = """
+  title: Crowns & Crusts, <Part 2>
+  story: Her Majesty's teeth: are the pies to blame?
+  line: 16 to 22
+  passengers: priya dot spike grace vega
+  shopkeepers: bess mabel
+  wanted: queen dentist, empty, astronaut pie shop
+
+  """
 
 test "trades lists what each business becomes" with scenarios {
   with_tool(() => {
@@ -27,78 +41,6 @@ test "list has a line for each puzzle" with scenarios {
     listed = run_command("list").stdout
     expect listed.lines().size == 9
     expect listed.starts_with("1. There and Back             18th to 21st century, par 2\n")
-  })
-}
-
-test "play shows the story so far, all of history, and the naps on offer" with scenarios {
-  stdout = """
-    2. The Family Shoulder (par 3)
-    You have ruined one man's evening. His descendants are just as polite.
-
-    Nap 1: Colin, too polite to move, is left in the 19th century and opens a commuter launderette.
-    Nap 2: Mabel, too polite to move, is left in the 20th century and opens a governess tea room.
-
-    Century   Shoulders on the tram (centuries of sleep), and the street
-      19th      nobody
-                [1 commuter launderette]
-      20th YOU  Spike (1), Colin II (3)
-                [1 commuter bathhouse] [2 governess tea room]
-      21st      Colin III (2), Mabel II (3)
-                [1 commuter tea room] [2 governess oracle]
-
-    Wanted in the 21st century, with you back home:
-      No. 1  commuter bathhouse         no, commuter tea room
-      No. 2  governess oracle           yes
-
-    You're in the 20th century.
-    Spike, a punk in studs:
-      in:spike     to the 19th, for a punk bathhouse today
-      out:spike    to the 21st, for a punk ironmonger today
-    Colin II, a commuter in towelling:
-      in:colin2    to the 19th, for a commuter oracle today
-      out:colin2   to the 21st, for a commuter bathhouse today
-
-    """
-  with_tool(() => {
-    expect run_command("play 2 in:colin out:mabel")
-      == CommandResult { stdout, stderr: "The picture is in street.svg\n" }
-  })
-}
-
-test "play tells of a win, a paradox and a dead end" with scenarios {
-  with_tool(() => {
-    expect run_command("play 1 in:dot out:beau").stdout
-      .ends_with("just right, in 2 naps. That's par.\n")
-    expect run_command("play 6 in:priya out:pip3 in:priya4 out:beau in:colin").stdout
-      .contains("in:priya3    forbidden: it would erase Priya IV, whom you've already moved\n")
-    expect run_command("play 2 in:colin out:mabel in:spike").stdout.ends_with("Take back a nap.\n")
-  })
-}
-
-fn expect_error(command: Str, exit_code: u8, message: Str) {
-  expect run_command(command) == CommandResult { exit_code, stderr: "polite: {message}\n" }
-}
-
-test "a refused nap exits with 1, and a mistyped command with 2" with scenarios {
-  with_tool(() => {
-    expect_error(
-      "play 1 in:beau",
-      1,
-      "nap 1, in:beau, from the 21st century: nobody of that name is on this tram",
-    )
-    expect_error(
-      "play 1 out:dot",
-      1,
-      "nap 1, out:dot, from the 21st century: no tram: this is the end of the line",
-    )
-    expect_error(
-      "play 6 in:priya out:pip3 in:priya4 out:beau in:colin in:priya3",
-      1,
-      "nap 6, in:priya3, from the 19th century: forbidden: it would erase Priya IV, whom you've already moved",
-    )
-    expect_error("play 1 in:dot zzz", 2, "nap 2, zzz: write a nap like in:dot or out:colin2")
-    expect_error("play 0", 2, "there's no puzzle 0: choose from 1 to 9")
-    expect_error("play 10", 2, "there's no puzzle 10: choose from 1 to 9")
   })
 }
 
@@ -133,34 +75,11 @@ test "a limit too low for the whole puzzle still finds a finish from part way" w
   })
 }
 
-test "play saves its picture, unless a nap is refused" with scenarios {
-  with_tool(() => {
-    expect run_command("play 1 in:beau").exit_code == 1 and read_file("street.svg") is none
-
-    expect run_command("play 1 in:dot").exit_code == 0
-    expect read_file("street.svg") == picture.draw(Session(1, ["in:dot"]))
-
-    expect run_command("play 2 -o other.svg").exit_code == 0
-    expect read_file("other.svg") == picture.draw(Session(2, []))
-    expect run_command("play 2 -o missing/other.svg").exit_code == 3
-  })
-}
-
 test "rules explains the game" with scenarios {
   with_tool(() => {
     expect run_command("rules").stdout.contains("A nap is forbidden if")
   })
 }
-
-const crowns = """
-  title: Crowns & Crusts, <Part 2>
-  story: Her Majesty's teeth: are the pies to blame?
-  line: 16 to 22
-  passengers: priya dot spike grace vega
-  shopkeepers: bess mabel
-  wanted: queen dentist, empty, astronaut pie shop
-
-  """
 
 test "play takes a file, and works out its par" with scenarios {
   stdout = """
@@ -257,39 +176,6 @@ test "a puzzle with no finish, or none needed, is refused whatever the naps" wit
     }
 
     expect read_file("street.svg") is none
-  })
-}
-
-test "a draft can be played, but not solved" with scenarios {
-  stdout = """
-    Trying Things Out
-
-    Century   Shoulders on the tram (centuries of sleep), and the street
-      19th      Mabel (1)
-      20th      nobody
-      21st YOU  Priya (4), Colin (2)
-      22nd      Vega (2)
-
-    You're in the 21st century.
-    Priya, a student in a puffer jacket:
-      in:priya     to the 19th, for a student oracle today
-      out:priya    to the 22nd, too late to open a shop today
-    Colin, a commuter in an anorak:
-      in:colin     to the 19th, for a commuter tea room today
-      out:colin    to the 22nd, too late to open a shop today
-
-    """
-  with_tool(() => {
-    write_file(
-      "draft.txt",
-      "title: Trying Things Out\nline: 19 to 22\npassengers: priya mabel colin vega\n",
-    )
-    expect run_command("play draft.txt")
-      == CommandResult { stdout, stderr: "The picture is in street.svg\n" }
-    expect run_command("play draft.txt in:mabel").exit_code == 1
-    for command in ["hint draft.txt", "solve draft.txt", "hint draft.txt in:mabel"] {
-      expect_error(command, 2, "this is a draft, with no wanted street to aim for")
-    }
   })
 }
 
@@ -583,103 +469,4 @@ test "only a search of a file, more than 12 naps ahead, is warned of" with scena
       expect told == run_command("{command} {refused}")
     }
   })
-}
-
-const no_first_nap = "There's no first nap to take. Change the draft's passengers or its line.\n"
-
-fn expect_play(draft: Str, naps: Str, stdout: Str) {
-  with_tool(() => {
-    write_file("draft.txt", draft)
-    expect run_command("play draft.txt {naps}")
-      == CommandResult { stdout, stderr: "The picture is in street.svg\n" }
-    expect read_file("street.svg") is not none
-  })
-}
-
-test "a draft with nobody on today's tram has no first nap" with scenarios {
-  expect_play(
-    "title: T\nline: 18 to 21\npassengers: beau mabel\n",
-    "",
-    """
-      T
-
-      Century   Shoulders on the tram (centuries of sleep), and the street
-        18th      Beau (3)
-        19th      Mabel (1)
-        20th      nobody
-        21st YOU  nobody
-
-      You're in the 21st century.
-      {no_first_nap}
-      """,
-  )
-}
-
-test "a draft with only one stop has no first nap" with scenarios {
-  expect_play(
-    "title: One Stop\nline: 21 to 21\npassengers: dot\nshopkeepers: colin\n",
-    "",
-    """
-      One Stop
-
-      Century   Shoulders on the tram (centuries of sleep), and the street
-        21st YOU  Dot (3)
-                  [1 commuter launderette]
-
-      You're in the 21st century.
-      Dot, a tourist in fleece:
-        in:dot       no tram: this is the end of the line
-        out:dot      no tram: this is the end of the line
-      {no_first_nap}
-      """,
-  )
-}
-
-test "a draft's first nap may be on an heir" with scenarios {
-  expect_play(
-    "title: Heir Only\nline: 19 to 21\npassengers: spike\nshopkeepers: mabel\n",
-    "",
-    """
-      Heir Only
-
-      Century   Shoulders on the tram (centuries of sleep), and the street
-        19th      nobody
-                  [1 governess tea room]
-        20th      Spike (1), Mabel II (3)
-                  [1 governess oracle]
-        21st YOU  Mabel III (2)
-                  [1 governess bookie]
-
-      You're in the 21st century.
-      Mabel III, a governess in tweed:
-        in:mabel3    to the 19th, for a governess music hall today
-        out:mabel3   no tram: this is the end of the line
-
-      """,
-  )
-}
-
-test "at a dead end after one nap, that nap is to be taken back" with scenarios {
-  expect_play(
-    "title: Closing Time\nline: 18 to 21\npassengers: beau spike colin\n",
-    "in:colin",
-    """
-      Closing Time
-
-      Nap 1: Colin, too polite to move, is left in the 19th century and opens a commuter launderette.
-
-      Century   Shoulders on the tram (centuries of sleep), and the street
-        18th      Beau (3)
-        19th YOU  nobody
-                  [1 commuter launderette]
-        20th      Spike (1), Colin II (3)
-                  [1 commuter bathhouse]
-        21st      Colin III (2)
-                  [1 commuter tea room]
-
-      You're in the 19th century.
-      There's no shoulder left to sleep on. Take back a nap.
-
-      """,
-  )
 }
