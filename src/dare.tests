@@ -1,6 +1,6 @@
 import random
 import ./cast { Sign }
-import ./helpers { wander }
+import ./helpers { in_book, wander }
 import ./notation
 
 // Each open shop today, by its house number.
@@ -14,6 +14,7 @@ fn open_shops(played: Session) -> Map<Int, Sign> {
 }
 
 // Sends the dare as text to a friend, who solves it. Returns false if it was refused.
+
 fn send(mine: Session) -> Bool {
   shops = open_shops(mine)
   file = make(mine) catch reason {
@@ -49,10 +50,6 @@ test "a friend begins where I began, and wins with the street that I made" {
   }
 
   expect from_home >= 20 and from_afar >= 5
-}
-
-fn in_book(number: Int, naps: Str) -> Session {
-  Session(number, naps.words().map(word => "{word}"))
 }
 
 test "naps that end away from home make a dare only if others end at home with that street" {

@@ -1,13 +1,9 @@
-// Games for tests to look at.
+// Games for tests to look at, and ways to nap in them.
 import ./book
+import ./cast { Family, Person }
 import ./notation
-import ./rules { Puzzle }
+import ./rules { Direction, Game, Nap, Puzzle }
 import ./session { Session }
-
-// The same session, with these naps typed after its own.
-pub fn nap_on(played: Session, words: [Text]) -> Session {
-  Session.of_page(played.page, played.naps.map(notation.write) + words, played.number)
-}
 
 pub const draft = book.Page {
   title: "Trying Things Out",
@@ -16,17 +12,41 @@ pub const draft = book.Page {
   puzzle: Puzzle { first: 19, last: 21, passengers: [:priya, :mabel, :colin] },
 }
 
-// Takes one of the allowed naps for each choice, in one of the book's puzzles.
-pub fn wander(puzzle: u8, choices: [u8]) -> Session {
-  wander_from(Session(Int(puzzle) % book.pages.size + 1, []), choices)
+// One of the book's puzzles, after naps such as "in:dot out:beau".
+pub fn in_book(number: Int, naps: Str) -> Session {
+  Session(number, naps.words().map(word => copy word))
 }
 
-pub fn wander_from(take played: Session, choices: [u8]) -> Session {
+// The same session, with these naps typed after its own.
+pub fn nap_on(played: Session, words: [Text]) -> Session {
+  Session.of_page(played.page, played.naps.map(notation.write) + words, played.number)
+}
+
+// Naps on the member of this family who was born in the century that you're in.
+pub fn doze(edit game: Game, direction: Direction, family: Family, generation: Size = 0) {
+  game.nap(Nap { pillow: Person { family, generation, born: game.here }, direction })
+}
+
+// Takes one of the allowed naps for each choice, until none is allowed.
+pub fn chosen_naps(take game: Game, choices: [u8]) -> List<Nap> {
+  var naps = List<Nap>()
   for choice in choices {
-    allowed = played.game.allowed_naps()
+    allowed = game.allowed_naps()
     if allowed.is_empty() { break }
-    played = nap_on(played, [notation.write(allowed[choice % allowed.size])])
+
+    nap = allowed[choice % allowed.size]
+    game.nap(nap)
+    naps.push(nap)
   }
 
-  played
+  naps
+}
+
+pub fn wander_from(played: Session, choices: [u8]) -> Session {
+  nap_on(played, chosen_naps(played.game, choices).map(notation.write))
+}
+
+// Wanders in one of the book's puzzles.
+pub fn wander(puzzle: u8, choices: [u8]) -> Session {
+  wander_from(Session(Int(puzzle) % book.pages.size + 1, []), choices)
 }

@@ -1,5 +1,6 @@
 import ./book
 import ./cast { Sign }
+import ./helpers { chosen_naps }
 import ./notation
 import ./rules { Puzzle }
 
@@ -60,13 +61,7 @@ test "advice wins after any naps, and takes back only a nap that loses" (choices
     Sign { family: :colin, trade: :tea_room },
     Sign { family: :beau, trade: :barber },
   ])
-  var naps = List<Nap>()
-  for choice in choices {
-    allowed = start.after_all(naps).allowed_naps()
-    if allowed.is_empty() { break }
-    naps.push(allowed[choice % allowed.size])
-  }
-
+  naps = chosen_naps(start, choices)
   advice = advise(start, naps, 6) else panic("it can be won from the start")
   expect street.is_won(start.after_all(naps[..advice.kept] + advice.route))
   if advice.kept < naps.size {

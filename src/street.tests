@@ -1,15 +1,13 @@
 import ./cast { Family }
-import ./rules { Direction, Nap, Puzzle }
-
-fn doze(edit game: Game, direction: Direction, family: Family, generation: Size = 0) {
-  game.nap(Nap { pillow: Person { family, generation, born: game.here }, direction })
-}
+import ./helpers { doze }
+import ./rules { Puzzle }
 
 fn keeper(family: Family, generation: Size, born: Century) -> Person {
   Person { family, generation, born }
 }
 
 // Colin is left in the 19th century, Mabel in the 20th, and Colin's heir in the present.
+
 fn round_trip(take goal: List<Sign?>) -> Game {
   var game = Game(Puzzle { first: 19, last: 21, passengers: [:colin, :mabel], goal })
   doze(edit game, :inbound, :colin)
@@ -19,6 +17,7 @@ fn round_trip(take goal: List<Sign?>) -> Game {
 }
 
 const bathhouse = Sign { family: :colin, trade: :bathhouse }
+
 const oracle = Sign { family: :mabel, trade: :oracle }
 
 test "a shop is inherited, left with a note on the door, and let again a century later" {

@@ -1,5 +1,5 @@
 // These read what's printed, do as it says, and look at what comes of it.
-import ./helpers { draft, nap_on, wander, wander_from }
+import ./helpers { draft, in_book, nap_on, wander, wander_from }
 import ./rules { Puzzle }
 
 // What the last nap did, in a forecast's words, going by the street alone.
@@ -144,7 +144,7 @@ test "a win in more naps than par is still a win" {
     in:priya in:pip3 in:quill in:odo out:astrid out:quill4 in:pip7 out:odo5 out:pip8 out:quill5
     in:vega out:odo9
     """
-  expect position(Session(9, naps.words().map(word => copy word)))
+  expect position(in_book(9, naps))
     .ends_with("You're home, and the street is just right, in 12 naps. Par is 10.\n")
 }
 

@@ -1,6 +1,6 @@
 import /src/book
 import /src/cast { Family, Person, Sign, Trade }
-import /src/helpers { draft, nap_on, wander, wander_from }
+import /src/helpers { draft, in_book, nap_on, wander, wander_from }
 import /src/notation
 import /src/rules { Game, Puzzle }
 import /src/solver
@@ -218,7 +218,7 @@ test "a street that outgrows the usual five houses is drawn to its end" {
     in:colin out:quill6 in:dot in:beau in:pip in:giles out:odo out:pip3 out:beau4 in:dot2 in:grace
     out:giles4 out:grace4 in:giles5 out:odo3 out:giles7 out:colin3 in:grace7 in:odo5 out:pip5
     """
-  played = Session(8, naps.words().map(word => copy word))
+  played = in_book(8, naps)
   expect street.lots(played.game, 22).size > 7
   expect_true_to_the_rules(played)
 }
