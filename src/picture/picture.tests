@@ -4,113 +4,50 @@ import /src/helpers { draft, in_book, nap_on, wander, wander_from }
 import /src/notation
 import /src/rules { Game, Puzzle }
 import /src/solver
-import ./reading { Kind, Mark }
+import ./reading { Kind, Mark, marks_in }
+
+fn titled(title: Str) -> Session { Session.of_page(book.Page { ..book.pages[0], title }, []) }
 
 // Each piece of text that follows an `opening`, up to the next `closing`.
 fn between(svg: Str, opening: Str, closing: Str) -> List<Text> {
   svg.split_text(opening).list()[1..].map(part => copy part.cut_text(closing).0)
 }
 
-fn panel_in(svg: Str, century: Century) -> Text {
-  between(svg, "<svg id='century{century}'", "</svg>")[0]
-}
-
-// The titles of the signs in one century's panel, from No. 1.
-fn signs_in(svg: Str, century: Century) -> List<Text> {
-  between(panel_in(svg, century), "<title>", "</title>")
-}
-
 fn riders_in(svg: Str, century: Century) -> List<Text> {
-  between(panel_in(svg, century), "class='rider'", "</text>")
-    .map(tag => copy tag.cut('>').1 else "")
+  drawn = between(svg, "<svg id='century{century}'", "</svg>")[0]
+  between(drawn, "class='rider'", "</text>").map(tag => copy tag.cut('>').1 else "")
 }
 
-test "each century's panel has that century's signs" {
-  svg = draw(Session(2, ["in:colin", "out:mabel", "out:colin2"]))
-  expect signs_in(svg, 19) == ["commuter launderette"]
-  expect signs_in(svg, 20) == ["closed", "governess tea room"]
-  expect signs_in(svg, 21) == ["commuter bathhouse", "governess oracle"]
-  expect svg.count("<svg id='century") == 3
+// One century's part of the picture. `doors` has the house numbers.
+data Panel { top: F64, stop: Mark, doors: List<Mark>, signs: List<Mark> }
+
+// Finds a century by the sign at its stop, and its houses by the numbers on their doors.
+fn find_panel(marks: [Mark], century: Century) -> Panel {
+  [stop] = marks.filter(mark => mark.words == names.ordinal(century).upper_ascii())
+    else panic("each century has one stop")
+  doors = marks.filter(
+    mark => mark.kind == :print
+      and mark.words.to_int() is not none
+      and mark.y <= stop.y < mark.y + F64(panel_height)
+  )
+  top = doors[0].y
+  signs = marks.filter(mark => mark.kind == :title and top <= mark.y < top + F64(panel_height))
+  Panel { top, stop, doors, signs }
 }
 
-test "a sign that you've rewritten is left crossed out" {
-  expect signs_in(draw(Session(4, [])), 19) == ["pirate music hall"]
-  expect signs_in(draw(Session(4, ["in:dot", "out:grace2"])), 19)
-    == ["once pirate music hall", "tourist bookie"]
+// The titles of one century's signs, from No. 1.
+fn signs_in(marks: [Mark], century: Century) -> List<Text> {
+  find_panel(marks, century).signs.map(sign => sign.words)
 }
 
-test "every shop can be lettered, and its name fits its board" {
-  keeper = Person { family: each(Family.all), generation: each(0..Trade.all.size), born: 21 }
-  sign = keeper.sign()
-  lettering = between(shopfront.lights(:open(keeper), none, 21, 0).text(), "aria-label='", "'")
-  expect lettering == [sign.family.kind, sign.trade.label]
-  expect neon.text_width(sign.family.kind, 12) < 190.0
-    and neon.text_width(sign.trade.label, 18) < 190.0
+// Whether the mark is on the house with this door, between two heights.
+fn is_on_house(mark: Mark, door: Mark, top: F64, height: Int) -> Bool {
+  door.x <= mark.x < door.x + F64(shopfront.width) and top <= mark.y < top + F64(height)
 }
 
-test "every empty shop has a boast that fits its board" {
-  drawn = shopfront.lights(:to_let, none, each(11..=23), each(0..6))
-  expect between(drawn.text(), "aria-label='", "'") is ["to let", boast]
-    and neon.text_width(boast, 11) < 190.0
-}
-
-test "every puzzle has a panel for each century of its line" {
-  played = Session(each(1..=book.pages.size), [])
-  svg = draw(played)
-  for century in played.page.puzzle.first..=played.page.puzzle.last {
-    expect signs_in(svg, century) == street.lots(played.game, century).map(names.lot)
-  }
-}
-
-test "whatever the picture refers to is defined in it, once" {
-  svg = draw(Session(9, ["in:priya", "in:pip3"]))
-  for (before, after) in [("href='#", "'"), ("url(#", ")")] {
-    for id in Set.of(between(svg, before, after)) { expect svg.count(" id='{id}'") == 1 }
-  }
-}
-
-test "each tram carries its century's shoulders, and one carries you" {
-  svg = draw(Session(2, ["in:colin", "out:mabel"]))
-  expect riders_in(svg, 19).is_empty()
-  expect riders_in(svg, 20) == ["YOU", "Spike", "Colin II"]
-  expect riders_in(svg, 21) == ["Colin III", "Mabel II"]
-}
-
-test "the goal is ticked off, and a shop too many is marked" {
-  svg = draw(Session(2, ["in:colin", "out:mabel", "out:spike"]))
-  expect between(svg, "<desc>", "</desc>")
-    == ["commuter bathhouse: no", "governess oracle: yes", "nothing open: no"]
-  expect svg.contains("3 naps so far")
-  expect draw(Session(1, ["in:dot", "out:beau"])).contains("home in 2 naps")
-}
-
-test "after each puzzle's solution, every century's signs are the ones that the rules give" {
-  number = each(1..=book.pages.size)
-  unplayed = Session(number, [])
-  route = solver.fewest_naps(unplayed.game, 12) else panic("it has a solution")
-  played = Session(number, route.map(notation.write))
-  svg = draw(played)
-  for century in played.page.puzzle.first..=played.page.puzzle.last {
-    expected = street.lots(played.game, century).filter_map(lot => match lot {
-      :open(keeper) => some(names.shop(keeper.sign()))
-      :back_soon(_) => some("closed")
-      :to_let => none
-    })
-
-    expect signs_in(svg, century).filter(title => not title.starts_with("once ")) == expected
-  }
-
-  expect_true_to_the_rules(played)
-}
-
-// What's written on the house with this door, between two heights.
 fn writing_at(door: Mark, marks: [Mark], top: F64, height: Int) -> List<(Kind, Text)> {
   marks
-    .filter(
-      mark => mark.kind != :print
-        and door.x <= mark.x < door.x + F64(shopfront.width)
-        and top <= mark.y < top + F64(height)
-    )
+    .filter(mark => mark.kind != :print and is_on_house(mark, door, top, height))
     .map(mark => (mark.kind, mark.words))
 }
 
@@ -160,27 +97,22 @@ fn expect_tram(marks: [Mark], game: Game, century: Century) {
   expect marks.map(mark => mark.words) == expected
 }
 
-// Finds each century by the sign at its stop and each house by the number on its door, and compares
-// what's drawn there with the rules.
+// Compares what's drawn at each house and on each tram with the rules.
 fn expect_true_to_the_rules(played: Session) {
   svg = draw(played)
-  marks = reading.marks_in(svg)
+  marks = marks_in(svg)
   (width, height) = reading.extent(svg)
   puzzle = played.game.puzzle
   var bottom = 0.0
   for century in puzzle.first..=puzzle.last {
-    [stop] = marks.filter(mark => mark.words == names.ordinal(century).upper_ascii())
-      else panic("each century has one stop")
-    doors = marks.filter(
-      mark => mark.kind == :print
-        and mark.words.to_int() is not none
-        and mark.y <= stop.y < mark.y + F64(panel_height)
-    )
+    Panel { top, stop, doors, signs } = find_panel(marks, century)
+    expect svg.contains("<svg id='century{century}' y='{top}'")
+    expect signs.all(sign => doors.any(door => is_on_house(sign, door, top, shopfront.ground)))
+
     lots = street.lots(played.game, century)
     untouched = street.lots(played.start(), century)
     expect doors.size >= max(lots.size, max(untouched.size, puzzle.goal.size))
 
-    top = doors[0].y
     expect top >= bottom
     bottom = top + F64(panel_height)
 
@@ -209,6 +141,73 @@ fn expect_true_to_the_rules(played: Session) {
   }
 }
 
+test "each century's panel has that century's signs" {
+  svg = draw(Session(2, ["in:colin", "out:mabel", "out:colin2"]))
+  marks = marks_in(svg)
+  expect signs_in(marks, 19) == ["commuter launderette"]
+  expect signs_in(marks, 20) == ["closed", "governess tea room"]
+  expect signs_in(marks, 21) == ["commuter bathhouse", "governess oracle"]
+  expect svg.count("<svg id='century") == 3
+}
+
+test "a sign that you've rewritten is left crossed out" {
+  expect signs_in(marks_in(draw(Session(4, []))), 19) == ["pirate music hall"]
+  expect signs_in(marks_in(draw(Session(4, ["in:dot", "out:grace2"]))), 19)
+    == ["once pirate music hall", "tourist bookie"]
+}
+
+test "every shop can be lettered, and its name fits its board" {
+  keeper = Person { family: each(Family.all), generation: each(0..Trade.all.size), born: 21 }
+  sign = keeper.sign()
+  lettering = between(shopfront.lights(:open(keeper), none, 21, 0).text(), "aria-label='", "'")
+  expect lettering == [sign.family.kind, sign.trade.label]
+  expect neon.text_width(sign.family.kind, 12) < 190.0
+    and neon.text_width(sign.trade.label, 18) < 190.0
+}
+
+test "every empty shop has a boast that fits its board" {
+  drawn = shopfront.lights(:to_let, none, each(11..=23), each(0..6))
+  expect between(drawn.text(), "aria-label='", "'") is ["to let", boast]
+    and neon.text_width(boast, 11) < 190.0
+}
+
+test "every puzzle has a panel for each century of its line" {
+  played = Session(each(1..=book.pages.size), [])
+  marks = marks_in(draw(played))
+  for century in played.page.puzzle.first..=played.page.puzzle.last {
+    expect signs_in(marks, century) == street.lots(played.game, century).map(names.lot)
+  }
+}
+
+test "whatever the picture refers to is defined in it, once" {
+  svg = draw(Session(9, ["in:priya", "in:pip3"]))
+  for (before, after) in [("href='#", "'"), ("url(#", ")")] {
+    for id in Set.of(between(svg, before, after)) { expect svg.count(" id='{id}'") == 1 }
+  }
+}
+
+test "each tram carries its century's shoulders, and one carries you" {
+  svg = draw(Session(2, ["in:colin", "out:mabel"]))
+  expect riders_in(svg, 19).is_empty()
+  expect riders_in(svg, 20) == ["YOU", "Spike", "Colin II"]
+  expect riders_in(svg, 21) == ["Colin III", "Mabel II"]
+}
+
+test "the goal is ticked off, and a shop too many is marked" {
+  svg = draw(Session(2, ["in:colin", "out:mabel", "out:spike"]))
+  expect between(svg, "<desc>", "</desc>")
+    == ["commuter bathhouse: no", "governess oracle: yes", "nothing open: no"]
+  expect svg.contains("3 naps so far")
+  expect draw(Session(1, ["in:dot", "out:beau"])).contains("home in 2 naps")
+}
+
+test "after each puzzle's solution, every century's signs are the ones that the rules give" {
+  number = each(1..=book.pages.size)
+  unplayed = Session(number, [])
+  route = solver.fewest_naps(unplayed.game, 12) else panic("it has a solution")
+  expect_true_to_the_rules(Session(number, route.map(notation.write)))
+}
+
 test "after any naps, each sign is drawn at its own house number" (puzzle: u8, choices: List<u8>) {
   expect_true_to_the_rules(wander(puzzle, choices))
 }
@@ -233,12 +232,10 @@ test "a draft's picture has no par, no goal and no win" {
   expect_true_to_the_rules(played)
 }
 
-fn titled(title: Str) -> Session { Session.of_page(book.Page { ..book.pages[0], title }, []) }
-
 test "the longest title in neon is drawn whole, and fits the narrowest picture" {
   title = "W".repeat(40)
   svg = draw(titled(title))
-  expect reading.marks_in(svg).any(mark => mark.words == "{title}   0 NAPS SO FAR   PAR 2")
+  expect marks_in(svg).any(mark => mark.words == "{title}   0 NAPS SO FAR   PAR 2")
   expect neon.text_width("{title}   999 naps so far   par 12", 18) < reading.extent(svg).0
 }
 
@@ -252,7 +249,7 @@ test "any other title is drawn whole in plain lettering, and fits" {
   )
   played = titled(title)
   svg = draw(played)
-  printed = reading.marks_in(svg).filter(mark => mark.kind == :print).map(mark => mark.words)
+  printed = marks_in(svg).filter(mark => mark.kind == :print).map(mark => mark.words)
   expect printed[..2] == [written, "0 naps so far   par 2"]
   expect between(svg, "textLength='", "'")[0].to_float() is some(length)
     and 0.0 < length < reading.extent(svg).0
@@ -272,5 +269,5 @@ test "with everyone in the cast, each sign and each seat is in the picture" (cho
   expect_true_to_the_rules(played)
   svg = draw(played)
   width = reading.extent(svg).0
-  expect reading.marks_in(svg).all(mark => mark.x < width - 60.0 or mark.kind != :print)
+  expect marks_in(svg).all(mark => mark.x < width - 60.0 or mark.kind != :print)
 }
