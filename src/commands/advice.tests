@@ -40,6 +40,8 @@ test "a limit too low for the whole puzzle still finds a finish from part way" w
     expect run_command("hint 4 in:dot in:beau --within 3").stdout
       == "There's no way to finish from here within 3 naps. Take back in:beau.\n"
         + run_command("hint 4 in:dot --within 3").stdout
+    expect run_command("hint 4 in:dot --within 3").stdout
+      == "Try out:grace2, to the 20th, for a pirate music hall today. You can finish in 3 naps, counting that one.\n"
     expect_error("hint 4 in:dot in:beau --within 2", 1, "there's no way to finish with --within 2")
   })
 }

@@ -118,6 +118,7 @@ test "a title that breaks a file's rules exits with 2, whatever the naps" with s
     ("", "a title can't be blank"),
     (" \u{a0}", "a title can't be blank"),
     ("a\tb", "a title can't have the unprintable U+0009"),
+    ("Forty\tWinks", "a title can't have the unprintable U+0009"),
     ("x\nshopkeepers: spike", "a title can't have the unprintable U+000A"),
     // These two are UTF-8, though the command line would hold the bytes of an é in the same way.
     (

@@ -2,6 +2,15 @@
 import server/scenarios { CommandResult, read_file, run_command, write_file }
 import /src/main { crowns, expect_error, with_tool }
 
+const long_way = """
+  title: The Long Way Home
+  line: 19 to 23
+  passengers: vega colin bolt dot
+  shopkeepers: spike
+  wanted: punk launderette, punk tea room
+
+  """
+
 test "play takes a file, and works out its par" with scenarios {
   stdout = """
     Crowns & Crusts, <Part 2> (par 3)
@@ -42,6 +51,40 @@ test "play takes a file, and works out its par" with scenarios {
     expect read_file("street.svg") is some(svg)
       and svg.contains(">Crowns &amp; Crusts, &lt;Part 2&gt;</text>")
       and svg.contains(">home in 3 naps   par 3</text>")
+  })
+}
+
+test "a file's puzzle may be won in more naps than its par" with scenarios {
+  stdout = """
+    The Long Way Home (par 2)
+
+    Nap 1: Dot, too polite to move, is left in the 23rd century and opens a tourist oracle.
+    Nap 2: Bolt, too polite to move, is left in the 22nd century and opens a robot bathhouse.
+    Nap 3: Vega, too polite to move, is left in the 23rd century and opens an astronaut barber.
+    Nap 4: Spike IV, too polite to move, is left in the 21st century and opens a punk tea room.
+
+    Century   Shoulders on the tram (centuries of sleep), and the street
+      19th      nobody
+      20th      nobody
+                [1 punk ironmonger]
+      21st YOU  Colin (2), Spike II (3)
+                [1 punk launderette] [2 punk tea room]
+      22nd      Spike III (3), Spike V (3)
+                [1 punk bathhouse] [2 punk oracle] [3 robot bathhouse]
+      23rd      Bolt II (2), Spike VI (2)
+                [1 back in 5 minutes] [2 punk bookie] [3 robot tea room] [4 tourist oracle] [5 astronaut barber]
+
+    Wanted in the 21st century, with you back home:
+      No. 1  punk launderette           yes
+      No. 2  punk tea room              yes
+
+    You're home, and the street is just right, in 4 naps. Par is 2.
+
+    """
+  with_tool(() => {
+    write_file("long.txt", long_way)
+    expect run_command("play long.txt out:dot in:bolt out:vega in:spike4")
+      == CommandResult { stdout, stderr: "The picture is in street.svg\n" }
   })
 }
 
@@ -89,8 +132,17 @@ test "a file that breaks the rules exits with 2, and one that can't be read with
     )
     write_file("mine/short.txt", "title: Short\npassengers: dot\n")
     expect_error("{command} mine/short.txt", 2, "the puzzle has no line field")
+    write_file(
+      "tab.txt",
+      "# A tab in the title\nline: 19 to 21\ntitle: Forty\tWinks\npassengers: mabel colin\n",
+    )
+    expect_error(
+      "{command} tab.txt",
+      2,
+      "line 3, Forty\tWinks: a title can't have the unprintable U+0009",
+    )
 
-    expect run_command("{command} absent.txt").exit_code == 3
+    expect_error("{command} absent.txt", 3, `"absent.txt": no such file or folder`)
     expect run_command("{command} mine").exit_code == 3
     expect read_file("street.svg") is none
   })
@@ -113,13 +165,14 @@ test "an integer means the book, even if there's a file of that name" with scena
 
 test "the picture never replaces the puzzle" with scenarios {
   (name, option) = each(("street.svg", ""), ("crowns.txt", " -o ./crowns.txt"))
+  contents = each(crowns, long_way)
   with_tool(() => {
-    write_file(name, crowns)
+    write_file(name, contents)
     expect_error(
       "play {name}{option}",
       2,
       "the picture would replace the puzzle: choose another file with -o",
     )
-    expect read_file(name) == crowns
+    expect read_file(name) == contents
   })
 }

@@ -1,5 +1,5 @@
 // The commands that only explain: `rules`, `list`, `trades`, `cast` and `--help`.
-import server/scenarios { run_command }
+import server/scenarios { CommandResult, run_command }
 import /src/main { with_tool }
 
 test "rules explains the game" with scenarios {
@@ -9,11 +9,19 @@ test "rules explains the game" with scenarios {
 }
 
 test "list has a line for each puzzle" with scenarios {
-  with_tool(() => {
-    listed = run_command("list").stdout
-    expect listed.lines().size == 9
-    expect listed.starts_with("1. There and Back             18th to 21st century, par 2\n")
-  })
+  stdout = """
+    1. There and Back             18th to 21st century, par 2
+    2. The Family Shoulder        19th to 21st century, par 3
+    3. Tomorrow's Problem         18th to 23rd century, par 4
+    4. A Second Branch            17th to 22nd century, par 4
+    5. Mind the Gap               14th to 23rd century, par 6
+    6. Mind Your Grandmother      15th to 21st century, par 6
+    7. By Royal Appointment       16th to 23rd century, par 7
+    8. Wool and Armour            12th to 22nd century, par 8
+    9. The Last Tram to Valhalla  11th to 22nd century, par 10
+
+    """
+  with_tool(() => { expect run_command("list") == CommandResult { stdout } })
 }
 
 test "trades lists what each business becomes" with scenarios {
@@ -36,4 +44,10 @@ test "cast gives each person's name, kind, century, softness and first trade" wi
 
 test "the help shows dare" with scenarios {
   with_tool(() => { expect run_command("--help").stdout.contains("\n  dare ") })
+}
+
+test "the help says how far the solver looks" with scenarios {
+  with_tool(() => {
+    expect run_command("{each("hint", "solve")} --help").stdout.contains("ahead (12 by default)\n")
+  })
 }

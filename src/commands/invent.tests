@@ -20,6 +20,21 @@ test "invent prints a file that's ready to play, the same each time" with scenar
   })
 }
 
+test "invent takes a par" with scenarios {
+  stdout = """
+    title: All Change for Good Manners
+    story: You dreamt, somewhere near the depot, of a queen smithy. Best to sleep on it.
+    line: 15 to 23
+    passengers: grace mabel spike colin dot priya vega bolt
+    shopkeepers: bess beau pip
+    wanted: jester launderette, queen smithy, empty, queen bathhouse, punk ironmonger
+
+    """
+  with_tool(() => {
+    expect run_command("invent 42 --par 4") == CommandResult { stdout }
+  })
+}
+
 test "invent exits with 2 for any other seed or par" with scenarios {
   with_tool(() => {
     for rest in [

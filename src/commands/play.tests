@@ -39,6 +39,54 @@ test "play shows the story so far, all of history, and the naps on offer" with s
   })
 }
 
+test "play shows closed shops, wrong signs and forbidden naps" with scenarios {
+  stdout = """
+    6. Mind Your Grandmother (par 6)
+    Once you've slept on someone, you must let their ancestors be.
+
+    Nap 1: Priya, too polite to move, is left in the 17th century and opens a student bathhouse.
+    Nap 2: Pip III, too polite to move, is left in the 20th century and opens a jester pie shop.
+    Nap 3: Priya IV, too polite to move, is left in the 18th century and opens a student bookie.
+    Nap 4: Beau, too polite to move, is left in the 21st century and opens a dandy barber.
+    Nap 5: Colin, too polite to move, is left in the 19th century and opens a commuter launderette.
+
+    Century   Shoulders on the tram (centuries of sleep), and the street
+      15th      nobody
+                [1 jester music hall]
+      16th      Pip II (1)
+                [1 jester barber]
+      17th      Grace (2)
+                [1 back in 5 minutes] [2 student bathhouse]
+      18th      Priya II (2)
+                [1 student bookie] [2 student tea room]
+      19th YOU  Priya III (3), Priya V (2)
+                [1 student pawnshop] [2 student oracle] [3 commuter launderette]
+      20th      Spike (1), Priya VI (1), Colin II (3)
+                [1 student music hall] [2 back in 5 minutes] [3 commuter bathhouse] [4 jester pie shop]
+      21st      Dot (3), Pip IV (1), Priya VII (1), Colin III (2)
+                [1 student barber] [2 dandy barber] [3 commuter tea room] [4 jester dentist]
+
+    Wanted in the 21st century, with you back home:
+      No. 1  student oracle             no, student barber
+      No. 2  dandy barber               yes
+      No. 3  jester bathhouse           no, commuter tea room
+      No. 4  pirate pie shop            no, jester dentist
+
+    You're in the 19th century.
+    Priya III, a student in velvet:
+      in:priya3    forbidden: it would erase Priya IV, whom you've already moved
+      out:priya3   forbidden: it would erase Priya IV, whom you've already moved
+    Priya V, a student in felt:
+      in:priya5    to the 17th, for a student dentist today
+      out:priya5   to the 21st, for a student pawnshop today
+
+    """
+  with_tool(() => {
+    expect run_command("play 6 in:priya out:pip3 in:priya4 out:beau in:colin")
+      == CommandResult { stdout, stderr: "The picture is in street.svg\n" }
+  })
+}
+
 test "play tells of a win, a paradox and a dead end" with scenarios {
   with_tool(() => {
     expect run_command("play 1 in:dot out:beau").stdout
@@ -82,5 +130,7 @@ test "play saves its picture, unless a nap is refused" with scenarios {
     expect run_command("play 2 -o other.svg").exit_code == 0
     expect read_file("other.svg") == picture.draw(Session(2, []))
     expect run_command("play 2 -o missing/other.svg").exit_code == 3
+    expect run_command("play 2 -o 'my street.svg'").stderr
+      == "The picture is in \"my street.svg\"\n"
   })
 }
