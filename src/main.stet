@@ -48,6 +48,12 @@ data Naming {
 type OutOfSight { within: u8 }
 type Misuse = advice_on_draft | picture_over_puzzle
 
+table ExitCode | number: u8 {
+  refused      | 1
+  mistyped     | 2
+  io_failed    | 3
+}
+
 // A file is read whole, so without this an endless one would use up all of memory.
 const max_file_bytes = 64 * 1024 * 1024
 
@@ -84,9 +90,7 @@ fn open(puzzle: cli.Setting, naps: [Text], allows_draft: Bool) -> Session {
 
 fn advise(played: Session, search: Search) -> solver.Advice {
   // The book's puzzles are quick at any limit.
-  if played.number is none and search.within > 12 {
-    Log.line("Looking more than 12 naps ahead can take minutes or longer. Ctrl-C stops it.")
-  }
+  if played.number is none and search.within > 12 { Log.line(words.long_search_warning(12)) }
 
   solver.advise(played.start(), played.naps, search.within)
     else fail OutOfSight { within: search.within }
@@ -119,7 +123,7 @@ fn run(command: Command) {
 
       io.save_or_print(path, add => add(picture.draw(played)))
       io.write_stdout(words.position(played))
-      Log.line("The picture is in {path}")
+      Log.line(words.picture_saved(path))
     }
     :hint(puzzle, naps, search) => {
       played = open(puzzle, naps, allows_draft: false)
@@ -139,27 +143,28 @@ fn run(command: Command) {
   }
 }
 
+// A message may repeat what was typed or read, so it's escaped to keep it to one harmless line. It
+// would be put in quotes without `unquoted_line`.
+fn complain(code: ExitCode, message: Str) -> u8 {
+  io.report(code.number, "polite: {system.unquoted_line(message)}")
+}
+
 fn main() -> u8 {
   command = cli.read<Command>("polite") catch e { return cli.report(e) }
   run(command) catch e {
     return match e {
       Mistake(mistake) => {
-        code: u8 = if mistake is :refused(_, _, _) { 1 } else { 2 }
-        io.report(code, "polite: {system.unquoted_line(words.complaint(mistake))}")
+        code: ExitCode = if mistake is :refused(_, _, _) { :refused } else { :mistyped }
+        complain(code, words.complaint(mistake))
       }
-      Fault(fault) => io.report(2, "polite: {system.unquoted_line(words.file_fault(fault))}")
-      BadTitle(title) => io.report(2, "polite: --title: {system.unquoted_line(title.problem)}")
-      Unplayable(:already_won) => io.report(1, "polite: this puzzle is already won, before any nap")
-      Unplayable(:no_finish) =>
-        io.report(1, "polite: there's no way to finish within {puzzle_file.max_par} naps")
-      UnfitStreet(reason) => io.report(1, "polite: {system.unquoted_line(words.no_dare(reason))}")
-      Misuse(:advice_on_draft) =>
-        io.report(2, "polite: this is a draft, with no wanted street to aim for")
-      Misuse(:picture_over_puzzle) =>
-        io.report(2, "polite: the picture would replace the puzzle: choose another file with -o")
-      OutOfSight(limit) =>
-        io.report(1, "polite: there's no way to finish with --within {limit.within}")
-      io.Error(reason) => io.report(3, "polite: {reason}")
+      Unplayable(reason) => complain(:refused, words.unplayable(reason))
+      UnfitStreet(reason) => complain(:refused, words.no_dare(reason))
+      OutOfSight(limit) => complain(:refused, words.out_of_sight(limit.within))
+      Fault(fault) => complain(:mistyped, words.file_fault(fault))
+      BadTitle(title) => complain(:mistyped, words.bad_title(title))
+      Misuse(:advice_on_draft) => complain(:mistyped, words.advice_on_draft)
+      Misuse(:picture_over_puzzle) => complain(:mistyped, words.picture_over_puzzle)
+      io.Error(reason) => complain(:io_failed, "{reason}")
     }
   }
 

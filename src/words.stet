@@ -1,11 +1,13 @@
-// Everything that the game says to the player.
+// What the game says to the player. Three things are worded elsewhere: the help comes from
+// main.stet's comments, the picture has its own lettering, and what's wrong with a file or a title
+// is said beside the rule that it breaks.
 import unicode
 import ./book
 import ./cast { Century, Family, Person, Sign, Trade, present }
 import ./dare { UnfitStreet }
 import ./names { ordinal }
 import ./notation
-import ./puzzle_file { Fault, max_lots, max_par }
+import ./puzzle_file { BadTitle, Fault, Unplayable, max_lots, max_par }
 import ./rules { Direction, Game, Nap, Refusal }
 import ./session { Mistake, Session }
 import ./solver { Advice }
@@ -190,38 +192,6 @@ fn refusal(reason: Refusal) -> Text {
   }
 }
 
-pub fn complaint(mistake: Mistake) -> Text {
-  match mistake {
-    :no_such_puzzle(number) => "there's no puzzle {number}: choose from 1 to {book.pages.size}"
-    :not_a_nap(at, word) => "nap {at}, {word}: write a nap like in:dot or out:colin2"
-    :refused(at, nap, reason) => "nap {at}, {notation.write(nap)}, from the {ordinal(nap.pillow.born)} century: {refusal(reason)}"
-  }
-}
-
-pub fn file_fault(fault: Fault) -> Text {
-  match fault {
-    :missing(field) => "the puzzle has no {field.name} field"
-    :at(line, word, problem) => {
-      // A file that isn't a puzzle at all may be one enormous word.
-      start = word.first_bytes(500)
-      "line {line}, {start}{if start == word { "" } else { "..." }}: {problem}"
-    }
-  }
-}
-
-pub fn no_dare(reason: UnfitStreet) -> Text {
-  match reason {
-    :nothing_open =>
-      "nothing is open in the {ordinal(present)} century, so there's no street to want"
-    :too_long(last_shop) =>
-      "a shop is open at No. {last_shop}, and a puzzle can't want one beyond No. {max_lots}"
-    :unplayable(:already_won) =>
-      "the puzzle begins with this street, so your friend would already have won"
-    :unplayable(:no_finish) =>
-      "your friend would have no way to finish at home with this street within {max_par} naps"
-  }
-}
-
 pub fn hint(played: Session, advice: Advice, max_naps: Size) -> Text {
   next = advice.route.first() else return "{retreat(played, advice, max_naps)}{nothing_to_do}"
 
@@ -245,3 +215,57 @@ fn retreat(played: Session, advice: Advice, max_naps: Size) -> Text {
 
   "There's no way to finish from here within {max_naps.with_noun("nap", "naps")}. Take back {notation.write_all(undone)}.\n"
 }
+
+pub fn picture_saved(path: Path) -> LogLine { "The picture is in {path}" }
+
+pub fn long_search_warning(usual_naps: Size) -> LogLine {
+  "Looking more than {usual_naps} naps ahead can take minutes or longer. Ctrl-C stops it."
+}
+
+// The rest say why a command failed.
+
+pub fn complaint(mistake: Mistake) -> Text {
+  match mistake {
+    :no_such_puzzle(number) => "there's no puzzle {number}: choose from 1 to {book.pages.size}"
+    :not_a_nap(at, word) => "nap {at}, {word}: write a nap like in:dot or out:colin2"
+    :refused(at, nap, reason) => "nap {at}, {notation.write(nap)}, from the {ordinal(nap.pillow.born)} century: {refusal(reason)}"
+  }
+}
+
+pub fn file_fault(fault: Fault) -> Text {
+  match fault {
+    :missing(field) => "the puzzle has no {field.name} field"
+    :at(line, word, problem) => {
+      // A file that isn't a puzzle at all may be one enormous word.
+      start = word.first_bytes(500)
+      "line {line}, {start}{if start == word { "" } else { "..." }}: {problem}"
+    }
+  }
+}
+
+pub fn bad_title(title: BadTitle) -> Text { "--title: {title.problem}" }
+
+pub fn unplayable(reason: Unplayable) -> Text {
+  match reason {
+    :already_won => "this puzzle is already won, before any nap"
+    :no_finish => "there's no way to finish within {max_par} naps"
+  }
+}
+
+pub fn no_dare(reason: UnfitStreet) -> Text {
+  match reason {
+    :nothing_open =>
+      "nothing is open in the {ordinal(present)} century, so there's no street to want"
+    :too_long(last_shop) =>
+      "a shop is open at No. {last_shop}, and a puzzle can't want one beyond No. {max_lots}"
+    :unplayable(:already_won) =>
+      "the puzzle begins with this street, so your friend would already have won"
+    :unplayable(:no_finish) =>
+      "your friend would have no way to finish at home with this street within {max_par} naps"
+  }
+}
+
+pub fn out_of_sight(max_naps: Size) -> Text { "there's no way to finish with --within {max_naps}" }
+
+pub const advice_on_draft = "this is a draft, with no wanted street to aim for"
+pub const picture_over_puzzle = "the picture would replace the puzzle: choose another file with -o"
