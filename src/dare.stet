@@ -1,6 +1,7 @@
 // Turns the street that a player's naps have made into a puzzle for a friend.
 import ./cast { Century, present }
-import ./puzzle_file { PuzzleFile, Unplayable, max_lots }
+import ./pars { Unplayable }
+import ./puzzle_file { PuzzleFile, max_lots }
 import ./rules { Game, Puzzle }
 import ./session { Session }
 import ./solver { can_win }
@@ -52,8 +53,8 @@ pub fn make(played: Session, new_title: Text? = none) -> PuzzleFile {
   }
 
   // The naps may have ended away from home, been too many, or left the street as it began. So the
-  // file is judged just as it will be when the friend opens it.
-  _ = file.page() catch reason { fail UnfitStreet.unplayable(reason) }
+  // puzzle is judged just as it will be when the friend opens it.
+  _ = pars.work_out(file.puzzle) catch reason { fail UnfitStreet.unplayable(reason) }
   file
 }
 

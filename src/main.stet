@@ -4,8 +4,9 @@ import io
 import system
 import ./dare { UnfitStreet }
 import ./inventor
+import ./pars { Unplayable, max_par }
 import ./picture/picture
-import ./puzzle_file { BadTitle, Fault, Unplayable }
+import ./puzzle_file { BadTitle, Fault }
 import ./session { Mistake, Session }
 import ./solver
 import ./words
@@ -34,7 +35,7 @@ data Drawing {
 }
 
 data Search {
-  within: u8 = 12,  // look this many naps ahead
+  within: u8 = usual_lookahead,  // look this many naps ahead
 }
 
 data Difficulty {
@@ -53,6 +54,11 @@ table ExitCode | number: u8 {
   mistyped     | 2
   io_failed    | 3
 }
+
+// How many naps `hint` and `solve` look ahead unless they're told otherwise. It follows `max_par`,
+// so that they see a finish from the start of any puzzle. Opening a file may already search this
+// far, so only a longer search is warned of.
+const usual_lookahead = max_par
 
 // A file is read whole, so without this an endless one would use up all of memory.
 const max_file_bytes = 64 * 1024 * 1024
@@ -90,7 +96,9 @@ fn open(puzzle: cli.Setting, naps: [Text], allows_draft: Bool) -> Session {
 
 fn advise(played: Session, search: Search) -> solver.Advice {
   // The book's puzzles are quick at any limit.
-  if played.number is none and search.within > 12 { Log.line(words.long_search_warning(12)) }
+  if played.number is none and search.within > usual_lookahead {
+    Log.line(words.long_search_warning(usual_lookahead))
+  }
 
   solver.advise(played.start(), played.naps, search.within)
     else fail OutOfSight { within: search.within }

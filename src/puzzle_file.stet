@@ -3,43 +3,24 @@ import unicode
 import ./book { Page }
 import ./cast { Century, Family, Sign, Trade, present }
 import ./names { ordinal }
-import ./rules { Game, Puzzle }
-import ./solver { can_win }
+import ./pars
+import ./rules { Puzzle }
 
 const max_title_length = 40
 const max_story_length = 120
-pub const max_par = 12
 pub const max_lots = 6
 const byte_order_mark = "\u{feff}"
 
 // What a file says. Par is never written.
 pub data PuzzleFile { title: Text, story: Text?, puzzle: Puzzle }
 
-pub type Unplayable = already_won | no_finish
-
-// Works out the par, unless it's a draft. Fails if the puzzle is Unplayable.
+// Fails if the puzzle is Unplayable.
 pub fn PuzzleFile.page(self) -> Page {
-  spec start = Game(@puzzle)
   claim if succeeds {
-    result.puzzle == @puzzle and (result.par is none) == @puzzle.goal.is_empty()
+    result.puzzle == @puzzle and result.par == pars.work_out(@puzzle)
   }
 
-  // The puzzle can be finished in its par, and no fewer naps would do.
-  claim if succeeds and result.par is some(par) {
-    1 <= par <= 12 and can_win(start, par) and not can_win(start, par - 1)
-  }
-
-  // No other puzzle is refused.
-  claim if fails Unplayable.already_won { can_win(start, 0) }
-  claim if fails Unplayable.no_finish { @puzzle.goal.size > 0 and not can_win(start, 12) }
-
-  page = Page { title: @title, story: @story, par: none, puzzle: @puzzle }
-  if @puzzle.is_draft() { return page }
-
-  route = solver.fewest_naps(Game(@puzzle), max_par) else fail Unplayable.no_finish
-  if route.is_empty() { fail Unplayable.already_won }
-
-  Page { ..page, par: route.size }
+  Page { title: @title, story: @story, par: pars.work_out(@puzzle), puzzle: @puzzle }
 }
 
 pub type Field = title | story | line | passengers | shopkeepers | wanted

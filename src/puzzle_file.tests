@@ -15,6 +15,7 @@ const sample = """
   """
 
 // The sample, with other text in place of the line of this number.
+
 fn with_line(number: Int, text: Str) -> Text {
   var lines = sample.lines()
   lines[number - 1] = text
@@ -149,16 +150,6 @@ test "bytes that aren't UTF-8 are a fault, except in a comment" {
 test "no bytes cause a panic, wherever they are" (bytes: List<u8>, at: u8) {
   _ = read(bytes) catch _ {}
   _ = read(concat([sample.bytes.first_items(at), bytes, sample.bytes.last_items(at)])) catch _ {}
-}
-
-test "par is worked out, and a draft has none" {
-  expect read(sample).page().par == 6
-  expect read(with_line(6, "")).page().par is none
-}
-
-test "a puzzle that's won before any nap, or has no finish, is refused" {
-  expect read(with_line(6, "wanted: plague doctor bookie")).page() fails :already_won
-  expect read(with_line(6, "wanted: Viking launderette")).page() fails :no_finish
 }
 
 test "a file is written as a player would write it, without the fields that it lacks" {

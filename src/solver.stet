@@ -19,7 +19,7 @@ pub spec fn can_win(game: Game, max_naps: Int) -> Bool {
 }
 
 // Up to about this many naps, a search costs little beside the next longer one. This only affects
-// speed.
+// speed, and needn't change with `max_par`.
 const short_search = 12
 
 // Returns a shortest way to win, or none if there's none of at most `max_naps`.

@@ -7,7 +7,8 @@ import ./cast { Century, Family, Person, Sign, Trade, present }
 import ./dare { UnfitStreet }
 import ./names { ordinal }
 import ./notation
-import ./puzzle_file { BadTitle, Fault, Unplayable, max_lots, max_par }
+import ./pars { Unplayable, max_par }
+import ./puzzle_file { BadTitle, Fault, max_lots }
 import ./rules { Direction, Game, Nap, Refusal }
 import ./session { Mistake, Session }
 import ./solver { Advice }
