@@ -4,9 +4,8 @@ import ./solver
 import ./street
 
 test "every puzzle can be finished at home, in par and no fewer" {
-  page = pages[each(0..pages.size)]
+  Level { par, page } = levels[each(0..levels.size)]
   var game = Game(page.puzzle)
-  par = page.par else panic("{page.title} is a draft")
   route = solver.fewest_naps(game, par) else panic("{page.title} can't be finished in par")
   expect route.size == par
 
@@ -17,4 +16,4 @@ test "every puzzle can be finished at home, in par and no fewer" {
   expect street.is_won(game)
 }
 
-expect pages.filter_map(page => page.par).is_sorted()
+expect levels.map(level => level.par).is_sorted()

@@ -1,7 +1,8 @@
 // Turns the street that a player's naps have made into a puzzle for a friend.
 import ./cast { Century, present }
+import ./pages { Page }
 import ./pars { Unplayable }
-import ./puzzle_file { PuzzleFile, max_lots }
+import ./puzzle_file { max_lots }
 import ./rules { Game, Puzzle }
 import ./session { Session }
 import ./solver { can_win }
@@ -10,7 +11,7 @@ import ./street { sign_at, wanted_at }
 pub type UnfitStreet = nothing_open | too_long(last_shop: Size) | unplayable(Unplayable)
 
 // Fails if today's street is an UnfitStreet.
-pub fn make(played: Session, new_title: Text? = none) -> PuzzleFile {
+pub fn make(played: Session, new_title: Text? = none) -> Page {
   spec today = street.lots(played.game, present)
   spec start = Game(Puzzle { ..played.page.puzzle, goal: street.as_goal(played.game) })
 
@@ -45,7 +46,7 @@ pub fn make(played: Session, new_title: Text? = none) -> PuzzleFile {
   if goal.size > max_lots { fail UnfitStreet.too_long(goal.size) }
 
   page = played.page
-  file = PuzzleFile {
+  dared = Page {
     title: new_title else page.title,
     // Any other story was about the old goal.
     story: if page.puzzle.is_draft() { page.story } else { none },
@@ -54,13 +55,13 @@ pub fn make(played: Session, new_title: Text? = none) -> PuzzleFile {
 
   // The naps may have ended away from home, been too many, or left the street as it began. So the
   // puzzle is judged just as it will be when the friend opens it.
-  _ = pars.work_out(file.puzzle) catch reason { fail UnfitStreet.unplayable(reason) }
-  file
+  _ = pars.work_out(dared.puzzle) catch reason { fail UnfitStreet.unplayable(reason) }
+  dared
 }
 
 pub proof fn a_friend_begins_as_i_did(played: Session, new_title: Text?, century: Century) {
-  claim if make(played, new_title) returns file
-      and Game(file.puzzle) returns theirs
+  claim if make(played, new_title) returns dared
+      and Game(dared.puzzle) returns theirs
       and played.start() returns mine {
     theirs.passengers(century) == mine.passengers(century)
       and street.lots(theirs, century) == street.lots(mine, century)

@@ -1,6 +1,6 @@
 import random
 import ./cast { Sign }
-import ./helpers { in_book, wander }
+import ./helpers { in_book, retyped, wander }
 import ./notation
 
 // Each open shop today, by its house number.
@@ -17,18 +17,18 @@ fn open_shops(played: Session) -> Map<Int, Sign> {
 
 fn send(mine: Session) -> Bool {
   shops = open_shops(mine)
-  file = make(mine) catch reason {
+  dared = make(mine) catch reason {
     match reason {
       :nothing_open => expect shops.is_empty()
       :too_long(number) => expect number > 6 and shops.has(number)
-      :unplayable(:already_won) => expect shops == open_shops(Session.of_page(mine.page, []))
+      :unplayable(:already_won) => expect shops == open_shops(retyped(mine, []))
       :unplayable(:no_finish) => expect mine.game.here != present or mine.naps.size > 12
     }
 
     return false
   }
 
-  theirs = Session.of_page(puzzle_file.read(puzzle_file.write(file)).page(), [])
+  theirs = Session.of_page(puzzle_file.read(puzzle_file.write(dared)), [])
   expect theirs.game.allowed_naps() == mine.start().allowed_naps()
   for century in 11..=23 {
     expect theirs.game.passengers(century) == mine.start().passengers(century)

@@ -2,13 +2,13 @@
 import ./book
 import ./cast { Family, Person }
 import ./notation
+import ./pages { Page }
 import ./rules { Direction, Game, Nap, Puzzle }
 import ./session { Session }
 
-pub const draft = book.Page {
+pub const draft = Page {
   title: "Trying Things Out",
   story: none,
-  par: none,
   puzzle: Puzzle { first: 19, last: 21, passengers: [:priya, :mabel, :colin] },
 }
 
@@ -17,9 +17,18 @@ pub fn in_book(number: Int, naps: Str) -> Session {
   Session(number, naps.words().map(word => copy word))
 }
 
+// The same puzzle, with these naps in place of the session's own.
+pub fn retyped(played: Session, words: [Text]) -> Session {
+  if played.number is some(number) {
+    Session(number, words)
+  } else {
+    Session.of_page(played.page, words)
+  }
+}
+
 // The same session, with these naps typed after its own.
 pub fn nap_on(played: Session, words: [Text]) -> Session {
-  Session.of_page(played.page, played.naps.map(notation.write) + words, played.number)
+  retyped(played, played.naps.map(notation.write) + words)
 }
 
 // Naps on the member of this family who was born in the century that you're in.
@@ -48,5 +57,5 @@ pub fn wander_from(played: Session, choices: [u8]) -> Session {
 
 // Wanders in one of the book's puzzles.
 pub fn wander(puzzle: u8, choices: [u8]) -> Session {
-  wander_from(Session(Int(puzzle) % book.pages.size + 1, []), choices)
+  wander_from(Session(Int(puzzle) % book.levels.size + 1, []), choices)
 }

@@ -5,7 +5,8 @@
 import random { Rng }
 import ./cast { Century, Family, Sign, present }
 import ./names
-import ./puzzle_file { PuzzleFile, max_lots }
+import ./pages { Page }
+import ./puzzle_file { max_lots }
 import ./rules { Game, Nap, Puzzle }
 import ./solver { can_win, wins }
 import ./street
@@ -27,7 +28,7 @@ spec fn uses_heir(route: [Nap]) -> Bool {
   any nap in route { nap.pillow.generation > 0 }
 }
 
-pub fn invent(seed: Seed, par: Par) -> PuzzleFile {
+pub fn invent(seed: Seed, par: Par) -> Page {
   claim is_fair(result.puzzle, par)
 
   var rng = random.stream(seed, par)
@@ -39,7 +40,7 @@ pub fn invent(seed: Seed, par: Par) -> PuzzleFile {
     route = solver.fewest_naps(start, par) else panic("the naps that made the street finish it")
     if route.size < par or way_without_heirs(start, par) is not none { continue }
 
-    return PuzzleFile { title: random_title(edit rng), story: random_story(edit rng, goal), puzzle }
+    return Page { title: random_title(edit rng), story: random_story(edit rng, goal), puzzle }
   }
 }
 

@@ -1,3 +1,5 @@
+import ./pars
+
 // Every way to win in at most this many naps, found by trying everything.
 fn ways_to_win(game: Game, max_naps: Size) -> List<List<Nap>> {
   if street.is_won(game) { return [[]] }
@@ -24,7 +26,7 @@ test "an invented puzzle reads back from its file, with the par that was asked f
   invented = invent(each(0, 999_999_999), par)
   file = puzzle_file.read(puzzle_file.write(invented))
   expect file == invented and file.story is not none
-  expect file.page().par == par
+  expect pars.work_out(file.puzzle) == par
 }
 
 test "the longest title and story fit in a file" (seed: Int) {

@@ -81,14 +81,14 @@ fn file_named(puzzle: cli.Setting) -> Path? {
 
 // The puzzle is judged before any of the naps are.
 fn open(puzzle: cli.Setting, naps: [Text], allows_draft: Bool) -> Session {
-  claim if succeeds { Session.of_page returned _ }
+  claim if succeeds { Session.new returned _ or Session.of_page returned _ }
 
   path = file_named(puzzle) else {
     number = puzzle.text().to_int() else fail Mistake.no_such_puzzle(puzzle.text())
     return Session(number, naps)
   }
 
-  page = puzzle_file.read(io.read(path, max_file_bytes)).page()
+  page = puzzle_file.read(io.read(path, max_file_bytes))
   if page.puzzle.is_draft() and not allows_draft { fail Misuse.advice_on_draft }
 
   Session.of_page(page, naps)

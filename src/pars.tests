@@ -2,10 +2,10 @@ import ./book
 import ./cast { Sign }
 
 // The book's fifth puzzle, with another goal.
-fn wanting(take goal: List<Sign?>) -> Puzzle { Puzzle { ..book.pages[4].puzzle, goal } }
+fn wanting(take goal: List<Sign?>) -> Puzzle { Puzzle { ..book.levels[4].page.puzzle, goal } }
 
 test "par is worked out, and a draft has none" {
-  expect work_out(book.pages[4].puzzle) == 6
+  expect work_out(book.levels[4].page.puzzle) == 6
   expect work_out(wanting([])) is none
 }
 

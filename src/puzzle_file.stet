@@ -1,27 +1,14 @@
 // Puzzles as text, for players to write and share. README.md gives the format.
 import unicode
-import ./book { Page }
 import ./cast { Century, Family, Sign, Trade, present }
 import ./names { ordinal }
-import ./pars
+import ./pages { Page }
 import ./rules { Puzzle }
 
 const max_title_length = 40
 const max_story_length = 120
 pub const max_lots = 6
 const byte_order_mark = "\u{feff}"
-
-// What a file says. Par is never written.
-pub data PuzzleFile { title: Text, story: Text?, puzzle: Puzzle }
-
-// Fails if the puzzle is Unplayable.
-pub fn PuzzleFile.page(self) -> Page {
-  claim if succeeds {
-    result.puzzle == @puzzle and result.par == pars.work_out(@puzzle)
-  }
-
-  Page { title: @title, story: @story, par: pars.work_out(@puzzle), puzzle: @puzzle }
-}
 
 pub type Field = title | story | line | passengers | shopkeepers | wanted
 
@@ -32,15 +19,15 @@ data Entry { field: Field, line: Int, value: Text }
 
 fn Entry.fault(self, word: Str, problem: Str) -> Fault { :at(@line, word, problem) }
 
-pub fn write(file: PuzzleFile) -> Text {
-  puzzle = file.puzzle
+pub fn write(page: Page) -> Text {
+  puzzle = page.puzzle
   lots: List<Text> =
     puzzle.goal.map(lot => if lot is some(sign) { names.shop(sign) } else { "empty" })
   var text = ""
   for field in Field.all {
     value: Text = match field {
-      :title => file.title
-      :story => file.story else ""
+      :title => page.title
+      :story => page.story else ""
       :line => "{puzzle.first} to {puzzle.last}"
       :passengers => puzzle.passengers.map(family => family.name).join(" ")
       :shopkeepers => puzzle.shopkeepers.map(family => family.name).join(" ")
@@ -54,7 +41,7 @@ pub fn write(file: PuzzleFile) -> Text {
 }
 
 // Fails with the first Fault that it finds.
-pub fn read(contents: [u8]) -> PuzzleFile {
+pub fn read(contents: [u8]) -> Page {
   entries = entries_in(contents)
   title = read_prose(required(entries, :title), max_title_length)
   story = entries
@@ -75,7 +62,7 @@ pub fn read(contents: [u8]) -> PuzzleFile {
 
   if passengers.is_empty() { fail Fault.missing(:passengers) }
 
-  PuzzleFile { title, story, puzzle: Puzzle { first, last, passengers, shopkeepers, goal } }
+  Page { title, story, puzzle: Puzzle { first, last, passengers, shopkeepers, goal } }
 }
 
 fn entries_in(contents: [u8]) -> List<Entry> {

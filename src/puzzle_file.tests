@@ -23,10 +23,10 @@ fn with_line(number: Int, text: Str) -> Text {
 }
 
 test "the sample is the book's fifth puzzle" {
-  expect read(sample) == PuzzleFile {
+  expect read(sample) == Page {
     title: "Mind the Gap",
     story: "Two tea rooms, and no shared wall.",
-    puzzle: book.pages[4].puzzle,
+    puzzle: book.levels[4].page.puzzle,
   }
 }
 
@@ -73,7 +73,7 @@ test "a title by itself is trimmed, and then counted in characters" {
 test "a title by itself is read as it is in a file" (text: Text) {
   alone: Text? = some(read_title(text)) catch _ { none }
   if alone is some(title) {
-    file = PuzzleFile { ..read(sample), title }
+    file = Page { ..read(sample), title }
     expect read(write(file)) == file
   }
 
@@ -158,17 +158,14 @@ test "a file is written as a player would write it, without the fields that it l
     == "title: x\nline: 21 to 21\npassengers: dot\n"
 }
 
-fn through_a_file(page: Page) -> Page {
-  read(write(PuzzleFile { title: page.title, story: page.story, puzzle: page.puzzle })).page()
-}
-
 test "a book puzzle that's written out reads back as the same page, par and all" {
-  page = book.pages[each(0..book.pages.size)]
-  expect through_a_file(page) == page
+  level = book.levels[each(0..book.levels.size)]
+  copied = Session.of_page(read(write(level.page)), [])
+  expect copied.page == level.page and copied.par == level.par
 }
 
 test "a book puzzle in a file plays the same, but for its number" (puzzle: u8, choices: List<u8>) {
   original = wander(puzzle, choices)
-  copied = Session.of_page(through_a_file(original.page), original.naps.map(notation.write))
+  copied = Session.of_page(read(write(original.page)), original.naps.map(notation.write))
   expect words.position(copied) == words.position(original).cut_text(". ").1
 }

@@ -1,16 +1,22 @@
 // A puzzle, and the naps that the player has taken in it so far.
-import ./book
+import ./book { Level }
 import ./notation
+import ./pages { Page }
+import ./pars
 import ./rules { Game, Nap, Refusal, leads_to }
 
 pub type Session {
   pub readonly number: Int?,  // This is none for a puzzle that isn't in the book.
-  pub readonly page: book.Page,
+  pub readonly page: Page,
+  pub readonly par: Size?,
   pub readonly naps: List<Nap>,
   pub readonly game: Game,
 }
   // The game that's shown and judged is the one that the rules make of these naps.
   claim Game(@page.puzzle) returns _ and leads_to(Game(@page.puzzle), @naps, @game)
+
+  // Every puzzle has a par, unless it's a draft.
+  claim (@par is none) == @page.puzzle.is_draft()
 
 // `position` counts the naps from 1.
 pub type Mistake =
@@ -19,17 +25,33 @@ pub type Mistake =
   | refused(position: Int, nap: Nap, reason: Refusal)
 
 pub fn Session.new(number: Int, words: [Text]) -> Session {
+  spec level = book.levels[number - 1]
   claim if succeeds {
-    result.page == book.pages[number - 1] and result.naps.size == words.size
+    result.page == level.page and result.par == level.par and result.naps.size == words.size
   }
 
-  if not (1 <= number <= book.pages.size) { fail Mistake.no_such_puzzle("{number}") }
+  if not (1 <= number <= book.levels.size) { fail Mistake.no_such_puzzle("{number}") }
 
-  Session.of_page(book.pages[number - 1], words, number)
+  Level { par, page } = book.levels[number - 1]
+  replay(number, page, par, words)
 }
 
-pub fn Session.of_page(page: book.Page, words: [Text], number: Int? = none) -> Session {
-  claim if succeeds { result.page == page and result.naps.size == words.size }
+// Works out the par before it reads any nap, and fails if the puzzle is Unplayable.
+pub fn Session.of_page(page: Page, words: [Text]) -> Session {
+  claim if succeeds {
+    result.page == page
+      and result.par == pars.work_out(page.puzzle)
+      and result.naps.size == words.size
+  }
+
+  replay(none, page, pars.work_out(page.puzzle), words)
+}
+
+fn replay(number: Int?, page: Page, par: Size?, words: [Text]) -> Session {
+  require (par is none) == page.puzzle.is_draft()
+  claim if succeeds {
+    result.page == page and result.par == par and result.naps.size == words.size
+  }
 
   var game = Game(page.puzzle), naps = List<Nap>()
   for index, word in words {
@@ -40,7 +62,7 @@ pub fn Session.of_page(page: book.Page, words: [Text], number: Int? = none) -> S
     naps.push(nap)
   }
 
-  Session { number, page, naps, game }
+  Session { number, page, par, naps, game }
 }
 
 pub fn Session.start(self) -> Game { Game(@page.puzzle) }

@@ -90,7 +90,7 @@ fn openings(game: Game, max_naps: Size) -> List<List<Nap>> {
 }
 
 test "advice agrees with trying everything, with limits on both sides of par" {
-  start = Game(book.pages[3].puzzle)
+  start = Game(book.levels[3].page.puzzle)
   max_naps = each(0..=5)
   for naps in openings(start, 4) {
     distances =

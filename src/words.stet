@@ -16,10 +16,10 @@ import ./street
 
 pub fn contents() -> Text {
   var lines = ""
-  for index, page in book.pages {
+  for index, level in book.levels {
+    page = level.page
     span = "{ordinal(page.puzzle.first)} to {ordinal(page.puzzle.last)} century"
-    par = page.par else panic("the book has no drafts")
-    lines.add("{index + 1}. {page.title.pad_end(27)}{span}, par {par}\n")
+    lines.add("{index + 1}. {page.title.pad_end(27)}{span}, par {level.par}\n")
   }
 
   lines
@@ -84,7 +84,7 @@ pub fn position(played: Session) -> Text {
 fn heading(played: Session) -> Text {
   page = played.page
   label = if played.number is some(number) { "{number}. " } else { "" }
-  target = if page.par is some(par) { " (par {par})" } else { "" }
+  target = if played.par is some(par) { " (par {par})" } else { "" }
   blurb = if page.story is some(story) { "{story}\n" } else { "" }
   "{label}{page.title}{target}\n{blurb}"
 }
@@ -143,8 +143,7 @@ fn checklist(game: Game) -> Text {
 
 fn prospects(played: Session) -> Text {
   game = played.game
-  if street.is_won(game) {
-    par = played.page.par else panic("only a draft has no par, and a draft is never won")
+  if played.par is some(par) and street.is_won(game) {
     score = if played.naps.size == par { "That's par." } else { "Par is {par}." }
 
     return "You're home, and the street is just right, in {played.naps.size.with_noun("nap", "naps")}. {score}\n"
@@ -227,7 +226,7 @@ pub fn long_search_warning(usual_naps: Size) -> LogLine {
 
 pub fn complaint(mistake: Mistake) -> Text {
   match mistake {
-    :no_such_puzzle(number) => "there's no puzzle {number}: choose from 1 to {book.pages.size}"
+    :no_such_puzzle(number) => "there's no puzzle {number}: choose from 1 to {book.levels.size}"
     :not_a_nap(at, word) => "nap {at}, {word}: write a nap like in:dot or out:colin2"
     :refused(at, nap, reason) => "nap {at}, {notation.write(nap)}, from the {ordinal(nap.pillow.born)} century: {refusal(reason)}"
   }

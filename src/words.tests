@@ -1,5 +1,6 @@
 // These read what's printed, do as it says, and look at what comes of it.
-import ./helpers { draft, in_book, nap_on, wander, wander_from }
+import ./helpers { draft, in_book, nap_on, retyped, wander, wander_from }
+import ./pages { Page }
 import ./rules { Puzzle }
 
 // What the last nap did, in a forecast's words, going by the street alone.
@@ -53,7 +54,7 @@ fn draft_of(passenger: Family, others: [(Family, Bool)]) -> Session {
   }
 
   puzzle = Puzzle { first, last, passengers, shopkeepers }
-  Session.of_page(book.Page { ..draft, puzzle }, [])
+  Session.of_page(Page { ..draft, puzzle }, [])
 }
 
 test "in any draft, a player who's stuck is told to do something that can be done" (
@@ -81,7 +82,7 @@ fn taken_back(played: Session, told: Str) -> Session {
   some(rest) = told.lines()[0].cut_text("Take back ").1 else return copy played
   undone: List<Text> = rest.trim_suffix(".").words().map(word => copy word)
   expect not undone.is_empty() and typed.last_items(undone.size) == undone
-  Session.of_page(played.page, typed[..typed.size - undone.size], played.number)
+  retyped(played, typed[..typed.size - undone.size])
 }
 
 test "doing as a solution or a hint says finishes the puzzle" (

@@ -16,7 +16,7 @@ const column_width = 12  // Of plain lettering, in which a wide character takes 
 pub fn title(played: Session, width: Int) -> Html {
   naps = played.naps.size.with_noun("nap", "naps")
   status = if street.is_won(played.game) { "home in {naps}" } else { "{naps} so far" }
-  target = if played.page.par is some(par) { "   par {par}" } else { "" }
+  target = if played.par is some(par) { "   par {par}" } else { "" }
   game_name =
     neon.text("Too Polite to Move", width / 2, 28, 48, Pen { colour: "#ff4fa3", width: 5.0 })
   line = "{played.page.title}   {status}{target}"

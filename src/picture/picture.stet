@@ -19,7 +19,7 @@ const min_window_pixels = 1280 - 20  // A scroll bar takes some of it.
 const min_panel_pixels = 300
 
 pub fn draw(played: Session) -> Text {
-  puzzle = played.game.puzzle
+  puzzle = played.page.puzzle
   lot_count = max(street.lots(played.game, puzzle.last).size, max(puzzle.goal.size, min_lots))
   width = width_of(lot_count)
 

@@ -2,11 +2,12 @@ import /src/book
 import /src/cast { Family, Person, Sign, Trade }
 import /src/helpers { draft, in_book, nap_on, wander, wander_from }
 import /src/notation
+import /src/pages { Page }
 import /src/rules { Game, Puzzle }
 import /src/solver
 import ./reading { Kind, Mark, marks_in }
 
-fn titled(title: Str) -> Session { Session.of_page(book.Page { ..book.pages[0], title }, []) }
+fn titled(title: Str) -> Session { Session.of_page(Page { ..book.levels[0].page, title }, []) }
 
 // Each piece of text that follows an `opening`, up to the next `closing`.
 fn between(svg: Str, opening: Str, closing: Str) -> List<Text> {
@@ -102,7 +103,7 @@ fn expect_true_to_the_rules(played: Session) {
   svg = draw(played)
   marks = marks_in(svg)
   (width, height) = reading.extent(svg)
-  puzzle = played.game.puzzle
+  puzzle = played.page.puzzle
   var bottom = 0.0
   for century in puzzle.first..=puzzle.last {
     Panel { top, stop, doors, signs } = find_panel(marks, century)
@@ -172,7 +173,7 @@ test "every empty shop has a boast that fits its board" {
 }
 
 test "every puzzle has a panel for each century of its line" {
-  played = Session(each(1..=book.pages.size), [])
+  played = Session(each(1..=book.levels.size), [])
   marks = marks_in(draw(played))
   for century in played.page.puzzle.first..=played.page.puzzle.last {
     expect signs_in(marks, century) == street.lots(played.game, century).map(names.lot)
@@ -202,7 +203,7 @@ test "the goal is ticked off, and a shop too many is marked" {
 }
 
 test "after each puzzle's solution, every century's signs are the ones that the rules give" {
-  number = each(1..=book.pages.size)
+  number = each(1..=book.levels.size)
   unplayed = Session(number, [])
   route = solver.fewest_naps(unplayed.game, 12) else panic("it has a solution")
   expect_true_to_the_rules(Session(number, route.map(notation.write)))
@@ -265,7 +266,7 @@ test "with everyone in the cast, each sign and each seat is in the picture" (cho
     shopkeepers: Family.all.first_items(Family.all.size - split),
   }
 
-  played = wander_from(Session.of_page(book.Page { ..draft, puzzle }, []), choices)
+  played = wander_from(Session.of_page(Page { ..draft, puzzle }, []), choices)
   expect_true_to_the_rules(played)
   svg = draw(played)
   width = reading.extent(svg).0
