@@ -6,7 +6,8 @@ import ./dare { UnfitStreet }
 import ./inventor
 import ./pars { Unplayable, max_par }
 import ./picture/picture
-import ./puzzle_file { BadTitle, Fault }
+import ./prose { BadTitle }
+import ./puzzle_file { Fault }
 import ./session { Mistake, Session }
 import ./solver
 import ./words
@@ -94,6 +95,10 @@ fn open(puzzle: cli.Setting, naps: [Text], allows_draft: Bool) -> Session {
   Session.of_page(page, naps)
 }
 
+// An argument holds each byte that isn't UTF-8 as a private-use character. Going back to the bytes
+// gets such a title refused for not being UTF-8, and not for a character that nobody typed.
+fn read_title(typed: cli.AnyText) -> Text { prose.read_title(system.raw_name_bytes(typed.text())) }
+
 fn advise(played: Session, search: Search) -> solver.Advice {
   // The book's puzzles are quick at any limit.
   if played.number is none and search.within > usual_lookahead {
@@ -144,7 +149,7 @@ fn run(command: Command) {
     :invent(seed, difficulty) =>
       io.write_stdout(puzzle_file.write(inventor.invent(seed, difficulty.par)))
     :dare(puzzle, naps, naming) => {
-      title = naming.title.map(typed => puzzle_file.read_title(system.raw_name_bytes(typed.text())))
+      title = naming.title.map(read_title)
       played = open(puzzle, naps, allows_draft: true)
       io.write_stdout(puzzle_file.write(dare.make(played, title)))
     }

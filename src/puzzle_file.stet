@@ -3,10 +3,9 @@ import unicode
 import ./cast { Century, Family, Sign, Trade, present }
 import ./names { ordinal }
 import ./pages { Page }
+import ./prose
 import ./rules { Puzzle }
 
-const max_title_length = 40
-const max_story_length = 120
 pub const max_lots = 6
 const byte_order_mark = "\u{feff}"
 
@@ -43,10 +42,9 @@ pub fn write(page: Page) -> Text {
 // Fails with the first Fault that it finds.
 pub fn read(contents: [u8]) -> Page {
   entries = entries_in(contents)
-  title = read_prose(required(entries, :title), max_title_length)
-  story = entries
-    .first_where(entry => entry.field == :story)
-    .map(entry => read_prose(entry, max_story_length))
+  title = read_prose(required(entries, :title), :title)
+  story =
+    entries.first_where(entry => entry.field == :story).map(entry => read_prose(entry, :story))
   (first, last) = read_line(required(entries, :line))
 
   // These are read in the file's order, so that a repeated name is reported at the repeat.
@@ -95,40 +93,8 @@ fn required(entries: [Entry], field: Field) -> Entry {
   entries.first_where(entry => entry.field == field) else fail Fault.missing(field)
 }
 
-// Joiners and no-break spaces are welcome, since some scripts and emoji need them.
-fn is_printable(letter: Char) -> Bool {
-  not letter.is_unsafe_to_print() and unicode.category(letter) != :unassigned
-}
-
-pub data BadTitle { problem: Text }
-
-// Reads a title that isn't in a file, by the same rules.
-pub fn read_title(typed: [u8]) -> Text {
-  text = typed.utf8() else fail BadTitle { problem: "a title has to be UTF-8" }
-  value = unicode.trim(text)
-  if value.is_empty() { fail BadTitle { problem: "a title can't be blank" } }
-
-  read_prose(Entry { field: :title, line: 1, value }, max_title_length) catch fault {
-    :at(_, _, problem) = fault else panic("the title was given")
-    fail BadTitle { problem }
-  }
-}
-
-fn read_prose(entry: Entry, max_length: Size) -> Text {
-  name = entry.field.name
-  length = entry.value.char_count()
-  if length > max_length {
-    fail entry.fault(name, "it has {length} characters, and there's room for {max_length}")
-  }
-
-  for word in entry.value.split(' ') {
-    if word.char_list().first_where(letter => not is_printable(letter)) is some(letter) {
-      fail entry.fault(
-        word,
-        "a {name} can't have the unprintable U+{Int(letter).hex(4).upper_ascii()}",
-      )
-    }
-  }
+fn read_prose(entry: Entry, kind: prose.Kind) -> Text {
+  if prose.flaw_in(entry.value, kind) is some(flaw) { fail entry.fault(flaw.word, flaw.problem) }
 
   entry.value
 }

@@ -65,24 +65,6 @@ test "a title and a story may have printable characters of any kind, up to their
   expect read(with_line(2, "story: {"雨".repeat(120)}")).story == "雨".repeat(120)
 }
 
-test "a title by itself is trimmed, and then counted in characters" {
-  expect read_title("  {"🚋".repeat(40)}\u{a0}") == "🚋".repeat(40)
-  expect read_title("🚋".repeat(41)) fails BadTitle { .. }
-}
-
-test "a title by itself is read as it is in a file" (text: Text) {
-  alone: Text? = some(read_title(text)) catch _ { none }
-  if alone is some(title) {
-    file = Page { ..read(sample), title }
-    expect read(write(file)) == file
-  }
-
-  // In a file, a line break would end the title.
-  if not text.has('\n') {
-    expect alone == (some(read(with_line(1, "title: {text}")).title) catch _ { none })
-  }
-}
-
 test "any shop can be wanted, at any of six lots" {
   sign = Sign { family: each(Family.all), trade: each(Trade.all) }
   expect read(with_line(6, "wanted: {"empty, ".repeat(5)}{names.shop(sign)}")).puzzle.goal

@@ -8,7 +8,8 @@ import ./dare { UnfitStreet }
 import ./names { ordinal }
 import ./notation
 import ./pars { Unplayable, max_par }
-import ./puzzle_file { BadTitle, Fault, max_lots }
+import ./prose { BadTitle }
+import ./puzzle_file { Fault, max_lots }
 import ./rules { Direction, Game, Nap, Refusal }
 import ./session { Mistake, Session }
 import ./solver { Advice }
