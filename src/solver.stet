@@ -34,7 +34,12 @@ pub fn fewest_naps(game: Game, max_naps: Size) -> List<Nap>? {
   for nap_count in 0..=max_naps {
     if search(game, nap_count) is some(route) { return route }
 
-    // Longer searches all cost much the same, so make sure that one of them will succeed.
+    // Ask once whether there's any finish within the limit, before trying each longer length.
+    //
+    // That pays when there's none and every route soon reaches a dead end, as in the book. Longer
+    // searches then cost much the same, and this one stands in for up to hundreds of them. It saves
+    // little when many families can still be moved, since each further nap may double the cost, and
+    // the longest search outweighs the rest. And if there is a finish, it's all extra work.
     if nap_count == short_search and nap_count < max_naps and search(game, max_naps) is none {
       return none
     }
