@@ -1,35 +1,111 @@
 # Too Polite to Move
 
-A puzzle game about dozing on tram passengers' shoulders and stranding them in other centuries.
-Your pillow opens a shop and founds a dynasty, whose heirs are new shoulders. Each of the nine
-puzzles asks for a particular present-day street, with you back home. The last one wants a Viking
-launderette beside an astronaut's pie shop. After those, write your own, have the game invent some,
-or dare a friend to make your street.
+This is a puzzle game for the command line, about dozing on tram passengers' shoulders and
+stranding them in other centuries. Each of its nine puzzles asks you to meddle with history until
+today's street has the right shops, and the last wants a Viking launderette beside an astronaut's
+pie shop. The game draws what you've done in neon, and has a solver for when you're stuck. You can
+also write puzzles, have the game invent them, or dare a friend to make your street.
+
+## How the game works
+**Naps.** You begin at home, in the 21st century, on a tram line that has a stop in each of several
+centuries. Your only move is a nap on a fellow passenger, who becomes your *pillow*. They're too
+polite to move, so they come with you to whichever century you wake in. The nap `in:dot` is on Dot
+and on an inbound tram, which sleeps back in time, and `out:dot` sleeps forward.
+
+**Shoulders.** A softer shoulder is a longer nap: armour is good for one century, and a monk's wool
+for three. A nap that would overshoot the line ends at the terminus, and no tram goes beyond it.
+
+**Shops.** Your pillow gets off for good, and opens a shop at the lowest number in the street that's
+to let. Some puzzles begin with *shopkeepers*, who have settled without your help. In each century,
+a shopkeeper chooses a lot first, and then pillows do in the order of your naps. So an early
+arrival can move later shops along the street.
+
+**Heirs.** In each later century, an heir keeps the shop, changes its trade and rides the tram.
+Dot's child is Dot II, whom you type as `dot2`. If you carry an heir off, their shop is closed and
+holds its lot until that century ends, and their descendants are born wherever they settle. A nap
+is forbidden if it would erase someone you've already moved.
+
+**Winning.** You win when you're home, each wanted shop is open at its own number, and no other is
+open. A closed shop counts as an empty lot. A puzzle's *par* is the fewest naps that win it.
 
 ## Playing
-Build it with `stet build -o tmp/polite`, and then:
+Build the game in this folder, and look at the first puzzle:
 
-    tmp/polite rules                      # how to play
-    tmp/polite list                       # the puzzles
-    tmp/polite trades                     # how family businesses change
-    tmp/polite play 1                     # see the position, and the naps on offer
-    tmp/polite play 1 in:dot              # sleep back in time, on Dot
-    tmp/polite play 1 in:dot out:beau     # and home again, on Beau
-    tmp/polite hint 2 in:colin            # the next nap
-    tmp/polite solve 9                    # the fewest naps
+    $ stet build -o tmp/polite
+    ...
+    $ tmp/polite play 1
+    1. There and Back (par 2)
+    It's raining, it's been a long day, and that fleece looks very soft.
 
-Nothing is saved between runs, so give all of your naps each time. `play` draws the rainy street in
-every century of the puzzle's line, in street.svg or the file after `-o`. Open it in a browser,
-where it fills the window's width and scrolls down. In a window that's 1280 pixels wide or more,
-each century is at least 300 pixels tall, and a street that's too long for that scrolls sideways.
+    Century   Shoulders on the tram (centuries of sleep), and the street
+      18th      Beau (3)
+      19th      Mabel (1)
+      20th      nobody
+      21st YOU  Colin (2), Dot (3)
+
+    Wanted in the 21st century, with you back home:
+      No. 1  tourist music hall         no, nothing open
+      No. 2  dandy barber               no, nothing open
+
+    You're in the 21st century.
+    Colin, a commuter in an anorak:
+      in:colin     to the 19th, for a commuter tea room today
+      out:colin    no tram: this is the end of the line
+    Dot, a tourist in fleece:
+      in:dot       to the 18th, for a tourist music hall today
+      out:dot      no tram: this is the end of the line
+    The picture is in street.svg
+
+A nap on Dot gives the music hall, and takes you to the 18th century. Beau is there, and his
+shoulder is soft enough to bring you home. Nothing is saved between runs, so give all of your naps
+each time:
+
+    $ tmp/polite play 1 in:dot out:beau
+    1. There and Back (par 2)
+    It's raining, it's been a long day, and that fleece looks very soft.
+
+    Nap 1: Dot, too polite to move, is left in the 18th century and opens a tourist oracle.
+    Nap 2: Beau, too polite to move, is left in the 21st century and opens a dandy barber.
+
+    Century   Shoulders on the tram (centuries of sleep), and the street
+      18th      nobody
+                [1 tourist oracle]
+      19th      Mabel (1), Dot II (2)
+                [1 tourist bookie]
+      20th      Dot III (2)
+                [1 tourist pawnshop]
+      21st YOU  Colin (2), Dot IV (1)
+                [1 tourist music hall] [2 dandy barber]
+
+    Wanted in the 21st century, with you back home:
+      No. 1  tourist music hall         yes
+      No. 2  dandy barber               yes
+
+    You're home, and the street is just right, in 2 naps. That's par.
+    The picture is in street.svg
+
+Open street.svg in a browser to see the rainy street in every century of the line. It fills the
+window's width and scrolls down. In a window that's 1280 pixels wide or more, each century is at
+least 300 pixels tall, and a street that's too long for that scrolls sideways. `-o FILE` saves the
+picture elsewhere.
+
+These commands help you with the rest:
+
+    tmp/polite list                # lists the puzzles
+    tmp/polite rules               # explains the game
+    tmp/polite trades              # shows how family businesses change
+    tmp/polite hint 2 in:colin     # suggests the next nap
+    tmp/polite solve 9             # finishes in the fewest naps
 
 `hint` and `solve` look 12 naps ahead, or as many as `--within N` says, up to 255. If they find no
-finish, they say which naps to take back. In the book's puzzles that takes under a second, or a
-few seconds at most with a high `--within`.
+finish, they take back as few naps as will bring one within that limit, though a longer finish may
+exist from where you are. They give up only if no position that you've been in has one. In the nine
+puzzles, which are called *the book*, that takes under a second, or a few seconds at most with a
+high `--within`.
 
 The exit code is 1 for a nap, a puzzle or a dare that's refused or a search that finds nothing, 2
 for a mistyped command or a fault in a puzzle file or a title, and 3 if a file can't be read or
-output can't be written.
+output can't be written. A refused nap ends the command, and leaves the last picture as it was.
 
 ## Writing a puzzle
 `play`, `hint`, `solve` and `dare` take a file's name in place of a number. Save this as gap.txt,
@@ -68,6 +144,7 @@ and `solve` say this on standard error before they begin that search:
     Looking more than 12 naps ahead can take minutes or longer. Ctrl-C stops it.
 
 ## Inventing a puzzle
+`invent` prints a new puzzle file for any seed:
 
     tmp/polite invent 7 --par 6 > seven.txt
     tmp/polite play seven.txt
@@ -76,6 +153,7 @@ The seed is 0 to 999999999, and the par is 4 to 10, or 5 if you leave it out. Th
 give the same file, so friends can race. To finish in par, you'll have to nap on an heir.
 
 ## Daring a friend
+When you like a street that you've made, `dare` turns it into a puzzle:
 
     tmp/polite dare 1 in:colin out:mabel out:colin2 --title 'Beat This' > dare.txt
     tmp/polite play dare.txt
@@ -95,82 +173,63 @@ A street is refused if nothing is open, or a shop is open beyond No. 6. So is on
 couldn't play for: the street that the puzzle begins with, or one that can't be made within 12 naps
 that end at home. Finding that out takes as long as working out a par.
 
-## What's sure
-**Proved,** for any puzzle and any naps:
-- A game begins at home, with only the puzzle's shopkeepers settled.
-- On each tram are the puzzle's passengers and the heirs who are born in that century, except those
-  who have been carried off. Nobody is listed twice.
-- A nap goes as far as the shoulder is soft, in the tram's direction, or ends at the terminus. The
-  pillow is left in the century where you wake.
-- A nap on a fellow passenger, on a tram that runs, is forbidden exactly when someone you've moved
-  would then never be born. Nobody you've moved is ever erased.
-- A nap changes no tram and no street before the earlier of its two centuries.
-- The puzzle's shopkeepers, your pillows and the heirs who haven't been carried off each keep one
-  open shop. Nobody else keeps any.
-- An heir has the parent's lot. If the heir is carried off, the shop is closed, and the lot is free
-  a century later.
-- Newcomers take the lowest numbers that are to let: a shopkeeper first, and then pillows in the
-  order of your naps.
-- You've won exactly when you're home and each lot has the sign that's wanted there. A closed shop
-  counts as an empty lot. A draft is never won.
-- The sign that's forecast for a nap is the one that the pillow, or their heir, then has today. No
-  sign is forecast exactly when the nap ends after today, and then they have no shop today.
-- The solver's naps win under the rules that judge you, and no fewer would from the position where
-  they start.
-- The solver takes back as few naps as it can to bring a finish within its limit. It gives up only
-  if there's none from any position that you've been in.
-- A file's puzzle can be finished in the par that's worked out for it, and no fewer naps would do.
-  It's refused as already won, or as having no finish within 12 naps, only if that's so.
-- An invented puzzle can be finished in the par that you asked for and no fewer, and not in par
-  without a nap on an heir. That holds because `invent` tries each candidate with proved searches,
-  until one passes.
-- A dare wants exactly the street that your naps made, with each shop at its own number. Its line,
-  passengers and shopkeepers are the old puzzle's, and it begins with the same trams and streets.
-- A dare can be finished within 12 naps, and isn't won before any. That's checked on every call, by
-  the proved solver.
-- `dare` refuses your street only if nothing is open, a shop is open beyond No. 6, the puzzle begins
-  with it, or nobody could make it and be home within 12 naps.
-- `play` saves no picture until all of its naps have been accepted, and `dare` changes no file.
-- `hint` and `solve` say something on standard error before they look more than 12 naps ahead in a
-  file's puzzle. The warning's words, and that it comes once and at no other time, are only tested.
+## What's proved, and what's only tested
+`stet prove` checks the proofs, and `stet test --scripts` runs the tests.
 
-**Where the proofs stop:**
-- They don't say that the game never crashes, or how long a search takes.
-- They cover a puzzle as the game holds it, and not the text of its file. That `dare` and `invent`
-  print the puzzle that they made, and that your friend's game reads the same one back, is only
-  tested.
-- Handing what you typed to the rules and the solver, and putting their answers in words and
-  pictures, are only tested.
+### Proved, for any puzzle and any naps
+- **Naps** go as far as is said above, and leave the pillow where you wake. A nap that's on offer is
+  forbidden exactly when it would erase someone you've moved. No nap changes a tram or a street
+  before the earlier of its two centuries.
+- **Trams and streets** follow the rules above from the start of a game: who rides, who keeps a shop
+  and at which number. The sign that's forecast for a nap is the one that it then gives today.
+- **Winning** means just what's said above, and a draft is never won.
+- **The solver's naps** win under the rules that judge you, and no fewer would from where they start.
+  It takes naps back, or gives up, only when it has to.
+- **A file's par** is the fewest naps that finish it. A puzzle is refused as already won, or as
+  having no finish within 12 naps, only if that's so.
+- **A dare** wants exactly the street that your naps made, and begins with the same trams and streets
+  as your game did. Your street is refused only for the reasons above.
+- **The commands** keep three promises. `play` saves no picture until every nap is accepted, and
+  `dare` changes no file. `hint` and `solve` write to standard error before they look more than 12
+  naps ahead in a file.
 
-**Only tested:**
-- The book's puzzles can be finished, in their pars. The solver's naps for all nine are played through.
-- How a trade changes with each generation, and what heirs wear, which the proofs take as given.
-  These, and the trams and streets too, are compared with a slow model that lives through history.
-- The solver's speed in the book. It's timed at its highest limit, from each position on a way to win and each
-  wrong turn off one.
-- Reading and writing puzzle files, their faults, and that odd ones don't crash the game. The book's
-  nine are written out, and read back as the same puzzles with the same pars.
-- That `invent` finds a puzzle promptly, gives the same one each time, and gives at least 80 streets
-  for seeds 1 to 100. Those seeds' files are solved and played at every par.
-- A dare's title, story and printed file. Dares from generated games are written out, read back and
-  solved, and the friend's start and finish are compared with yours.
-- Reading naps, and the printed text. In generated games, each nap on offer is typed back in and
-  compared with its forecast, and so are the hints and solutions for the first six puzzles. In
-  generated drafts, you're told to take a nap back only if you've taken one.
-- The pictures. In generated games and after each solution, the SVG is read back by position: each
-  century's signs at their house numbers, the crossed-out signs, the goal and the trams. So are
-  drafts, and titles in plain lettering. How the scenery, the emblems and the letters' shapes look
-  isn't tested.
-- How a picture opens: its size, its scrolling and its dark margin. The book's pictures, and streets
-  of 5 to 14 lots, are measured in Chromium at six window sizes. No other browser is tried, and the
-  test is skipped where there's no Chromium.
+### Checked on every call, by proved searches
+- An invented puzzle has the par that you asked for, and needs a nap on an heir to finish in par.
+- A dare can be finished within 12 naps, and isn't won before any.
 
-**Checked as it runs:** a puzzle's people all belong to its line, and the rules judge each of the
-solver's naps as they do yours.
+### Only tested
+- **Trades and clothes.** The proofs take as given how a trade changes and what an heir wears. These,
+  and the trams and streets too, are compared with a slow model that lives through history.
+- **The book.** Each of the nine puzzles is solved, and played through in its par.
+- **Text.** The proofs cover puzzles and naps as the game holds them. Reading what you type, reading
+  and writing puzzle files, and all that's printed, the warning included, are only tested.
+- **Inventing.** At each par, seeds 1 to 100 promptly give the same files each time, with at least 80
+  different streets.
+- **Pictures.** The signs, the goal and the trams are read back and compared with the rules. How a
+  picture opens is measured in Chromium, if it's installed, and in no other browser. Nothing tests
+  how the scenery or the letters look.
+- **Speed and crashes.** Nothing proves that a search is quick, or that the game never crashes. The
+  tests time the solver in the book, and try odd and very large files.
 
 ## The code
-src/rules.stet and src/street.stet are the rules library, with the passengers and trades in
-src/cast.stet. src/solver.stet searches by asking them, and src/book.stet has the puzzles.
-src/puzzle_file.stet reads and writes players' puzzles, and src/inventor.stet makes up new ones.
-src/main.stet is the driver, src/words.stet what it prints, and src/picture/ what it draws.
-src/proofs/ has the lemmas that the claims rest on.
+The code is written in Stet, and is in src/.
+
+| Where | What it does |
+|-|-|
+| main.stet | It reads the command line, prints and saves, and chooses the exit code. |
+| cast.stet, rules.stet, street.stet | They are the rules library: the people and trades, the naps, and the shops and the win. |
+| solver.stet, pars.stet | They find the fewest naps by asking the rules, and work out a puzzle's par. |
+| pages.stet, book.stet | They define a puzzle with its title and story, and hold the book's nine. |
+| puzzle_file.stet, prose.stet | They read and write puzzle files, and judge titles and stories. |
+| inventor.stet, dare.stet | They make new puzzles, from a seed or from a player's street. |
+| session.stet, notation.stet | They hold a puzzle with the naps taken so far, and read and write naps such as `in:dot`. |
+| words.stet, names.stet | They word what the game prints, and name its people, shops and centuries. |
+| picture/ | It draws the SVG, beginning in picture.stet. window.stet fits it to a browser. |
+| proofs/ | It has the lemmas that the claims in street.stet and solver.stet rest on. |
+
+A module's tests are beside it, as rules.tests is beside rules.stet, and share the games in
+helpers.tests. The slow model is model.tests. The tests in src/commands/ run whole commands on a
+simulated machine, with the helpers in main.tests, and the scripts in test/ try the built program.
+
+[SPEC.md](SPEC.md) is the owner's brief, and [NOTES.md](NOTES.md) has the rules that must always
+hold, and the finer ones that this page leaves out.
