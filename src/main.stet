@@ -83,6 +83,7 @@ fn file_named(puzzle: cli.Setting) -> Path? {
 // The puzzle is judged before any of the naps are.
 fn open(puzzle: cli.Setting, naps: [Text], allows_draft: Bool) -> Session {
   claim if succeeds { Session.new returned _ or Session.of_page returned _ }
+  claim if succeeds and io.read called { result.number is none }
 
   path = file_named(puzzle) else {
     number = puzzle.text().to_int() else fail Mistake.no_such_puzzle(puzzle.text())

@@ -39,7 +39,8 @@ pub fn Session.new(number: Int, words: [Text]) -> Session {
 // Works out the par before it reads any nap, and fails if the puzzle is Unplayable.
 pub fn Session.of_page(page: Page, words: [Text]) -> Session {
   claim if succeeds {
-    result.page == page
+    result.number is none
+      and result.page == page
       and result.par == pars.work_out(page.puzzle)
       and result.naps.size == words.size
   }
@@ -50,7 +51,10 @@ pub fn Session.of_page(page: Page, words: [Text]) -> Session {
 fn replay(number: Int?, page: Page, par: Size?, words: [Text]) -> Session {
   require (par is none) == page.puzzle.is_draft()
   claim if succeeds {
-    result.page == page and result.par == par and result.naps.size == words.size
+    result.number == number
+      and result.page == page
+      and result.par == par
+      and result.naps.size == words.size
   }
 
   var game = Game(page.puzzle), naps = List<Nap>()
