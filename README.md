@@ -177,14 +177,14 @@ that end at home. Finding that out takes as long as working out a par.
 `stet prove` checks the proofs, and `stet test --scripts` runs the tests.
 
 ### Proved, for any puzzle and any naps
-- **Naps** go as far as is said above, and leave the pillow where you wake. A nap that's on offer is
-  forbidden exactly when it would erase someone you've moved. No nap changes a tram or a street
-  before the earlier of its two centuries.
-- **Trams and streets** follow the rules above from the start of a game: who rides, who keeps a shop
-  and at which number. The sign that's forecast for a nap is the one that it then gives today.
-- **Winning** means just what's said above, and a draft is never won.
+- **Naps** go as far as the shoulder is soft, or to the terminus, and leave the pillow where you
+  wake. A nap on a fellow passenger, on a tram that runs, is forbidden exactly when it would erase
+  someone you've moved. No nap changes a tram or a street before the earlier of its two centuries.
+- **Trams and streets** follow the rules above for who rides, who keeps a shop and at which number.
+  The sign that's forecast for a nap is the one that it then gives today.
+- **Winning** means exactly that you're home and each lot is as wanted. A draft is never won.
 - **The solver's naps** win under the rules that judge you, and no fewer would from where they start.
-  It takes naps back, or gives up, only when it has to.
+  It takes naps back, or gives up, only when there's otherwise no finish within its limit.
 - **A file's par** is the fewest naps that finish it. A puzzle is refused as already won, or as
   having no finish within 12 naps, only if that's so.
 - **A dare** wants exactly the street that your naps made, and begins with the same trams and streets
